@@ -1,0 +1,29 @@
+# Notes
+
+## Open questions about the spec
+
+1. **Is part of a large overrun deducted?** "Carried forward in full" is read as "none of it is
+   written off". All that the holder has this season is deducted, and the whole of the rest is
+   carried forward. The other reading, which deducts nothing unless all of it fits, would let the
+   worst offenders keep fishing.
+2. **Do caps cover carryover?** The spec caps a group's *base* allocation, so they don't. Carryover
+   can take a group's final kilograms above its cap, and the fishery's above the allowable catch.
+   An overrun makes no room under a cap, and what's deducted goes to nobody.
+3. **What if the caps can't hold the catch?** When every group with shares is at its cap, the rest
+   joins the reserve. The run isn't refused.
+4. **What is a cap a percentage of?** Of the whole allowable catch, including the reserve.
+5. **What limits carryover?** A percentage of the holder's final allocation last season.
+6. **Are shares percentages?** They're relative. A holder's part is their shares over all shares, so
+   percentages that add up to 97 are scaled up, and the missing 3 don't go to the reserve.
+
+## Rules that must always hold
+
+1. Base allocations plus the reserve equal the allowable catch exactly.
+2. No ownership group's base allocation exceeds its cap.
+3. No overrun is written off or charged twice. What can't be deducted this season is carried
+   forward in full, and nobody's allocation goes below zero.
+4. Nobody carries over more than they left unused, or more than the limit.
+5. Everyone gets their share, to the nearest kilograms: only its cap holds a group back, and fish
+   goes to the reserve beyond what was set aside only when no group can take it.
+6. A statement shows every step and every rounding that led to the holder's final kilograms.
+7. A mistake in the files stops the run, and is never guessed at or skipped.
