@@ -1,0 +1,54 @@
+// Converts what a holder landed back to the weight of whole fish.
+import ./units { Kg }
+
+// Kilograms on the scale, to the gram.
+pub type Weight = Decimal(3) where it >= 0
+
+// Kilograms of whole fish for each kilogram landed. Processing never adds weight.
+pub type Factor = Decimal(4) where it >= 1
+
+// Has enough places to hold a Weight times a Factor without rounding.
+pub type WholeWeight = Decimal(7) where it >= 0
+
+const whole_weight_units_per_kg = 10_000_000
+
+// All that a holder landed in one form, such as gutted or filleted.
+pub data Landed { form: Text, weight: Weight, factor: Factor }
+
+pub data Conversion { exact: WholeWeight, kg: Kg }
+
+// Returns none if the weight is too large to hold.
+pub fn Landed.whole_weight(self) -> WholeWeight? {
+  claim (result is none) == (@weight.units * @factor.units > Int.max_value())
+  claim if result is some(whole) { whole.units == @weight.units * @factor.units }
+
+  WholeWeight.units(try @weight.units.checked_mul(@factor.units))
+}
+
+// The exact whole weight of some landings, in a WholeWeight's units.
+pub spec fn exact_units(landed: [Landed]) -> Int {
+  landed.sum(each => each.weight.units * each.factor.units)
+}
+
+// Adds the forms up exactly and rounds once, so that splitting a catch across many landings gains
+// and loses nothing. Returns none if the total is too large to hold.
+pub fn convert(landed: [Landed]) -> Conversion? {
+  claim if exact_units(landed) <= Int.max_value() { result is not none }
+  claim if result is some(total) { total.exact.units == exact_units(landed) }
+
+  // It's the nearest kilogram, and a half goes up.
+  claim if result is some(total) {
+    -whole_weight_units_per_kg
+      < 2 * (total.kg * whole_weight_units_per_kg - exact_units(landed))
+      <= whole_weight_units_per_kg
+  }
+
+  var exact: WholeWeight = 0
+  for at, each in landed {
+    invariant exact.units == exact_units(landed[..at])
+
+    exact = try exact.checked_add(try each.whole_weight())
+  }
+
+  Conversion { exact, kg: exact.to_int(:half_up) }
+}
