@@ -1,0 +1,38 @@
+// Returns the carryover, the deduction, the overrun carried forward and the final allocation, with
+// a carryover limit of 10%.
+fn outcome(allocation: Kg, landed: Kg, base: Kg, owed: Kg = 0) -> (Int, Int, Int, Int)? {
+  settled = try settle(LastSeason { allocation, owed }, landed, 10, base)
+  (settled.carryover, settled.deducted, settled.carried_forward, settled.final)
+}
+
+test "landing exactly the allocation changes nothing" {
+  expect outcome(allocation: 1000, landed: 1000, base: 500) == (0, 0, 0, 500)
+}
+
+test "unused allowance is carried over, up to the limit" {
+  expect outcome(allocation: 1000, landed: 940, base: 500) == (60, 0, 0, 560)
+  expect outcome(allocation: 1009, landed: 0, base: 500) == (100, 0, 0, 600)
+}
+
+test "an overrun is deducted kilogram for kilogram" {
+  expect outcome(allocation: 1000, landed: 1200, base: 500) == (0, 200, 0, 300)
+  expect outcome(allocation: 1000, landed: 1500, base: 500) == (0, 500, 0, 0)
+}
+
+test "what can't be deducted is carried forward, and is deducted the season after" {
+  expect outcome(allocation: 1000, landed: 1800, base: 500) == (0, 500, 300, 0)
+  expect outcome(allocation: 0, landed: 0, base: 500, owed: 300) == (0, 300, 0, 200)
+}
+
+test "a holder with no base allocation goes on owing all of it" {
+  expect outcome(allocation: 0, landed: 20, base: 0, owed: 300) == (0, 0, 320, 0)
+}
+
+test "unused allowance repays an old overrun before any is carried over" {
+  expect outcome(allocation: 1000, landed: 900, base: 500, owed: 70) == (30, 0, 0, 530)
+}
+
+test "an amount that's too large to hold is refused" {
+  expect outcome(allocation: 0, landed: 1, base: 0, owed: Int.max_value()) is none
+  expect outcome(allocation: 10, landed: 0, base: Int.max_value()) is none
+}
