@@ -1,0 +1,130 @@
+// Shares the catch among ownership groups, and redistributes whatever is above a cap.
+//
+// Each round shares out again, exactly, all that the held groups leave. That's the same as handing
+// on only the excess, but nothing is rounded until the last round, so errors can't pile up.
+import ./rounding { divide, is_rounded_share }
+import ./units { Kg, Shares }
+
+pub data Stake { shares: Shares, cap: Kg }
+
+// The kilograms on offer to the groups that aren't yet held at their caps, and those groups'
+// shares.
+pub data Round { kg: Kg, shares: Shares }
+
+// `kg` has an amount for each stake. `unplaced` is what no group could take.
+pub data Sharing { rounds: List<Round>, kg: List<Kg>, unplaced: Kg }
+
+// Each round offers more for a share than the one before, so a group that's over stays over.
+pub fn Stake.is_over_cap(self, round: Round) -> Bool {
+  i128(round.kg) * @shares.units > i128(@cap) * round.shares.units
+}
+
+fn Stake.held_kg(self, round: Round) -> Kg {
+  if @is_over_cap(round) { @cap } else { 0 }
+}
+
+fn Stake.open_shares(self, round: Round) -> Shares {
+  if @is_over_cap(round) { 0 } else { @shares }
+}
+
+spec fn held_total(stakes: [Stake], round: Round) -> Int {
+  stakes.sum(stake => stake.held_kg(round))
+}
+
+spec fn open_total(stakes: [Stake], round: Round) -> Int {
+  stakes.sum(stake => stake.open_shares(round).units)
+}
+
+// `next` offers what's left once the groups that are over in `round` are held at their caps.
+spec fn follows(next: Round, round: Round, pool: Kg, stakes: [Stake]) -> Bool {
+  next.kg == pool - held_total(stakes, round) and next.shares.units == open_total(stakes, round)
+}
+
+// Returns the rounds up to the first that puts no further group over its cap.
+fn redistribute(pool: Kg, stakes: [Stake]) -> List<Round> {
+  claim terminates
+  claim result.last() is some(last) and follows(last, last, pool, stakes)
+
+  var round = Round { kg: pool, shares: stakes.sum(stake => stake.shares) }
+  var rounds: List<Round> = [round]
+  spec var previous = Round { kg: 0, shares: 1 }  // No group is over in this one.
+  loop {
+    invariant rounds.last() == round and follows(round, previous, pool, stakes)
+    invariant every stake in stakes {
+      if stake.is_over_cap(previous) { stake.is_over_cap(round) }
+    }
+
+    decreases round.shares.units
+
+    proof holding_more_frees_fish(stakes, previous, round)
+    next = Round {
+      kg: pool - stakes.sum(stake => stake.held_kg(round)),
+      shares: stakes.sum(stake => stake.open_shares(round)),
+    }
+
+    if next == round { return rounds }
+
+    prove every stake in stakes {
+      if stake.is_over_cap(round) { stake.is_over_cap(next) }
+    } by {
+      stays_over(stake, round, next)
+    }
+
+    spec previous = round
+    rounds.push(next)
+    round = next
+  }
+}
+
+// A group gets its cap if the last round's rate would put it over, and otherwise its share at that
+// rate, rounded up or down.
+pub spec fn is_fair(kg: Int, stake: Stake, last: Round) -> Bool {
+  if last.kg * stake.shares.units > stake.cap * last.shares.units {
+    kg == stake.cap
+  } else if stake.shares == 0 {
+    kg == 0
+  } else {
+    is_rounded_share(kg, last.kg, stake.shares.units, last.shares.units)
+  }
+}
+
+// The stakes' shares have to add up to a total that a Shares can hold.
+pub fn share_out(pool: Kg, stakes: [Stake]) -> Sharing {
+  claim terminates
+  claim result.kg.size == stakes.size
+  claim result.kg.sum() + result.unplaced == pool
+  claim every i, stake in stakes { result.kg[i] <= stake.cap }
+  claim result.rounds.last() is some(last)
+    and every i, stake in stakes { is_fair(result.kg[i], stake, last) }
+  claim if result.unplaced > 0 {
+    every i, stake in stakes { stake.shares == 0 or result.kg[i] == stake.cap }
+  }
+
+  rounds = redistribute(pool, stakes)
+  last = rounds.last() else panic("there's always a first round")
+
+  // A cap is a whole number, so rounding up a share that's within it can't pass it.
+  parts = divide(last.kg, stakes.map(stake => stake.open_shares(last)))
+  kg: List<Kg> = List.filled_by(stakes.size, i => stakes[i].held_kg(last) + parts[i])
+  Sharing { rounds, kg, unplaced: if last.shares == 0 { last.kg } else { 0 } }
+}
+
+// The groups that go over between two rounds take less, at their caps, than the later one offered.
+proof fn holding_more_frees_fish(stakes: [Stake], earlier: Round, later: Round) {
+  require every stake in stakes {
+    if stake.is_over_cap(earlier) { stake.is_over_cap(later) }
+  }
+
+  spec kg = held_total(stakes, later) - held_total(stakes, earlier)
+  spec shares = open_total(stakes, earlier) - open_total(stakes, later)
+  claim shares == 0 and kg == 0 or shares > 0 and kg * later.shares.units < later.kg * shares
+
+  if stakes.size > 0 {
+    holding_more_frees_fish(stakes[..stakes.size - 1], earlier, later)
+  }
+}
+
+proof fn stays_over(stake: Stake, earlier: Round, later: Round) {
+  require earlier.kg * later.shares.units < later.kg * earlier.shares.units
+  claim if stake.is_over_cap(earlier) { stake.is_over_cap(later) }
+}
