@@ -30,18 +30,18 @@ pub spec fn exact_units(landed: [Landed]) -> Int {
   landed.sum(each => each.weight.units * each.factor.units)
 }
 
+// `kg` is the nearest kilogram to the whole weight, where a half goes up.
+pub spec fn is_nearest_kg(kg: Int, landed: [Landed]) -> Bool {
+  error = kg * whole_weight_units_per_kg - exact_units(landed)
+  0 < 2 * error + whole_weight_units_per_kg <= 2 * whole_weight_units_per_kg
+}
+
 // Adds the forms up exactly and rounds once, so that splitting a catch across many landings gains
 // and loses nothing. Returns none if the total is too large to hold.
 pub fn convert(landed: [Landed]) -> Conversion? {
   claim if exact_units(landed) <= Int.max_value() { result is not none }
   claim if result is some(total) { total.exact.units == exact_units(landed) }
-
-  // It's the nearest kilogram, and a half goes up.
-  claim if result is some(total) {
-    -whole_weight_units_per_kg
-      < 2 * (total.kg * whole_weight_units_per_kg - exact_units(landed))
-      <= whole_weight_units_per_kg
-  }
+  claim if result is some(total) { is_nearest_kg(total.kg, landed) }
 
   var exact: WholeWeight = 0
   for at, each in landed {

@@ -1,0 +1,156 @@
+// Opens a season: sets the reserve aside, shares out the rest under the caps, and settles each
+// holder's last season against their share.
+import ./caps { Round, Stake, is_fair }
+import ./landings { Conversion, Landed }
+import ./rounding { divide, is_rounded_share }
+import ./settlement { LastSeason, Settlement, balance, limits_carryover, repays_overrun }
+import ./units { Kg, Percent, Shares, percent_of, whole_percent }
+
+// What the office decided for the season that opens in `year`.
+pub data Terms { year: u16, allowable_catch: Kg, reserve: Kg, carryover_percent: Percent }
+  where reserve <= allowable_catch
+
+pub data Holder { name: Text, shares: Shares, last: LastSeason, landed: List<Landed> }
+
+pub data Group { name: Text, cap_percent: Percent, holders: List<Holder> }
+
+// In a rounding, a tie goes to the earlier group or holder.
+pub data Fishery { terms: Terms, groups: List<Group> }
+
+pub data Allocation { base: Kg, landed: Conversion, settlement: Settlement }
+
+// `holders` is in the order of the Group's.
+pub data GroupAllocation { stake: Stake, base: Kg, holders: List<Allocation> }
+
+// `groups` is in the order of the Fishery's. `reserve` includes whatever no group could take.
+pub data Opening { reserve: Kg, rounds: List<Round>, groups: List<GroupAllocation> }
+
+pub type TooLarge = shares | holder(Text)
+
+spec fn shares_of(group: Group) -> Int { group.holders.sum(holder => holder.shares.units) }
+
+spec fn base_of(group: GroupAllocation) -> Int { group.holders.sum(holder => holder.base) }
+
+spec fn is_settled(allocation: Allocation, holder: Holder, terms: Terms) -> Bool {
+  left = balance(holder.last, allocation.landed.kg)
+  landings.is_nearest_kg(allocation.landed.kg, holder.landed)
+    and repays_overrun(allocation.settlement, left, allocation.base)
+    and limits_carryover(
+      allocation.settlement.carryover, left, holder.last.allocation, terms.carryover_percent,
+    )
+}
+
+// Each holder has their share of the group's kilograms, and their own last season is settled.
+spec fn is_allocated(allocated: GroupAllocation, group: Group, terms: Terms) -> Bool {
+  allocated.holders.size == group.holders.size and every i, holder in group.holders {
+    is_settled(allocated.holders[i], holder, terms)
+      and if holder.shares == 0 {
+        allocated.holders[i].base == 0
+      } else {
+        is_rounded_share(
+          allocated.holders[i].base,
+          allocated.base,
+          holder.shares.units,
+          shares_of(group),
+        )
+      }
+  }
+}
+
+// The stake is all of the holders' shares, and the most whole kilograms that are within the cap.
+spec fn is_stake_of(stake: Stake, group: Group, terms: Terms) -> Bool {
+  stake.shares.units == shares_of(group)
+    and stake.cap * whole_percent
+      <= terms.allowable_catch * group.cap_percent.units
+      < (stake.cap + 1) * whole_percent
+}
+
+fn Group.stake(self, terms: Terms) -> Stake {
+  claim is_stake_of(result, self, terms)
+
+  Stake {
+    shares: @holders.sum(holder => holder.shares),
+    cap: percent_of(@cap_percent, terms.allowable_catch),
+  }
+}
+
+fn Holder.allocate(self, base: Kg, terms: Terms) -> Allocation {
+  claim if succeeds { result.base == base and is_settled(result, self, terms) }
+
+  landed = landings.convert(@landed) else fail TooLarge.holder(@name)
+  settled = settlement.settle(@last, landed.kg, terms.carryover_percent, base)
+    else fail TooLarge.holder(@name)
+  Allocation { base, landed, settlement: settled }
+}
+
+fn Group.allocate(self, stake: Stake, base: Kg, terms: Terms) -> GroupAllocation {
+  proved require base == 0 or shares_of(self) > 0
+  claim if succeeds {
+    result.stake == stake
+      and result.base == base
+      and base_of(result) == base
+      and is_allocated(result, self, terms)
+  }
+
+  parts = divide(base, @holders.map(holder => holder.shares))
+  var holders = List<Allocation>()
+  for i, holder in @holders { holders.push(holder.allocate(parts[i], terms)) }
+
+  GroupAllocation { stake, base, holders }
+}
+
+fn Fishery.has_too_many_shares(self) -> Bool {
+  @groups.sum(group => group.holders.sum(holder => i128(holder.shares.units))) > Int.max_value()
+}
+
+pub fn Fishery.open(self) -> Opening {
+  claim terminates
+  claim if succeeds { result.groups.size == @groups.size }
+
+  // Base allocations plus the reserve equal the allowable catch exactly.
+  claim if succeeds {
+    result.groups.sum(group => base_of(group)) + result.reserve == @terms.allowable_catch
+  }
+
+  // No ownership group's base allocation exceeds its cap.
+  claim if succeeds {
+    every i, group in @groups {
+      base_of(result.groups[i]) * whole_percent <= @terms.allowable_catch * group.cap_percent.units
+    }
+  }
+
+  // The reserve is never dipped into, and grows only if no group with shares has room for one more
+  // kilogram.
+  claim if succeeds { result.reserve >= @terms.reserve }
+  claim if succeeds and result.reserve > @terms.reserve {
+    every i, group in @groups {
+      shares_of(group) == 0
+        or (base_of(result.groups[i]) + 1) * whole_percent
+          > @terms.allowable_catch * group.cap_percent.units
+    }
+  }
+
+  // Every group gets the same rate for its shares, unless that would put it over its cap.
+  claim if succeeds {
+    result.rounds.last() is some(last) and every i, group in @groups {
+      is_stake_of(result.groups[i].stake, group, @terms)
+        and result.groups[i].base == base_of(result.groups[i])
+        and is_fair(result.groups[i].base, result.groups[i].stake, last)
+    }
+  }
+
+  claim if succeeds {
+    every i, group in @groups { is_allocated(result.groups[i], group, @terms) }
+  }
+
+  if @has_too_many_shares() { fail TooLarge.shares }
+
+  stakes = @groups.map(group => group.stake(@terms))
+  sharing = caps.share_out(@terms.allowable_catch - @terms.reserve, stakes)
+  var groups = List<GroupAllocation>()
+  for i, group in @groups {
+    groups.push(group.allocate(stakes[i], sharing.kg[i], @terms))
+  }
+
+  Opening { reserve: @terms.reserve + sharing.unplaced, rounds: sharing.rounds, groups }
+}

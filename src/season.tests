@@ -1,0 +1,53 @@
+const terms = Terms { year: 2027, allowable_catch: 1000, reserve: 100, carryover_percent: 10 }
+
+fn holder(shares: Shares, allocation: Kg = 0, gutted: landings.Weight = 0) -> Holder {
+  Holder {
+    name: "Ann",
+    shares,
+    last: LastSeason { allocation, owed: 0 },
+    landed: [Landed { form: "gutted", weight: gutted, factor: 1.25 }],
+  }
+}
+
+fn group(cap_percent: Percent, take holders: List<Holder>) -> Group {
+  Group { name: "North", cap_percent, holders }
+}
+
+fn Opening.bases(self) -> List<Kg> { @groups.flat_map(each => each.holders.map(one => one.base)) }
+
+fn Opening.finals(self) -> List<Kg> {
+  @groups.flat_map(each => each.holders.map(one => one.settlement.final))
+}
+
+test "a cap covers a group's holders together, and they bear the cut by their shares" {
+  opening =
+    Fishery { terms, groups: [group(40, [holder(2), holder(4)]), group(60, [holder(3)])] }.open()
+  expect opening.bases() == [133, 267, 500] and opening.reserve == 100
+}
+
+test "what the caps can't hold joins the reserve" {
+  opening = Fishery { terms, groups: [group(40, [holder(2)]), group(30, [holder(1)])] }.open()
+  expect opening.bases() == [400, 300] and opening.reserve == 300
+}
+
+test "carryover comes on top of a cap, and an overrun makes no room under one" {
+  careful = holder(1, allocation: 400, gutted: 200)
+  greedy = holder(1, allocation: 400, gutted: 400)
+  groups: List<Group> = [group(25, [careful]), group(25, [greedy]), group(50, [holder(1)])]
+  opening = Fishery { terms, groups }.open()
+  expect opening.bases() == [250, 250, 400]
+  expect opening.finals() == [290, 150, 400]
+}
+
+test "amounts that are too large to hold are refused" {
+  huge = group(50, [holder(90_000_000_000)])
+  expect Fishery { terms, groups: [huge, huge] }.open() fails :shares
+  expect Fishery {
+    terms,
+    groups: [group(50, [holder(1, gutted: 900_000_000_000)])],
+  }.open() fails :holder("Ann")
+}
+
+test "no fishery makes it panic" (fishery: Fishery) {
+  _ = fishery.open() catch _ { return }
+}
