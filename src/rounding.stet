@@ -1,7 +1,5 @@
 // Divides whole kilograms in proportion to shares.
-import ./units { Kg, Shares }
-
-type WholeKg = Decimal(0)
+import ./units { Kg, Shares, WholeKg }
 
 // `part` is `kg * shares / all_shares`, rounded up or down.
 pub spec fn is_rounded_share(part: Int, kg: Int, shares: Int, all_shares: Int) -> Bool {

@@ -2,13 +2,24 @@
 
 pub type Kg = Int where it >= 0
 
-// A holding. Only its size beside the other holdings matters.
-pub type Shares = Decimal(8) where it >= 0
+// Kilograms in the form that Decimal's methods take.
+pub type WholeKg = Decimal(0)
 
-pub type Percent = Decimal(4) where 0 <= it <= 100
+// A holding. Only its size beside the other holdings matters.
+pub type Shares = AnyShares where it >= 0
+pub type AnyShares = Decimal(8)
+
+pub type Percent = AnyPercent where 0 <= it <= 100
+pub type AnyPercent = Decimal(4)
 
 // 100% in a Percent's units.
 pub const whole_percent = 1_000_000
+
+pub fn read_kg(text: Str) -> Kg? { Kg.of((try WholeKg.read(text)).units) }
+
+pub fn read_shares(text: Str) -> Shares? { Shares.of(try AnyShares.read(text)) }
+
+pub fn read_percent(text: Str) -> Percent? { Percent.of(try AnyPercent.read(text)) }
 
 // Caps and carryover limits are upper bounds, so they're rounded down.
 pub fn percent_of(percent: Percent, kg: Kg) -> Kg {
@@ -21,3 +32,5 @@ expect percent_of(10, 999) == 99
 expect percent_of(12.5, 800) == 100
 expect percent_of(0.0001, 999_999) == 0
 expect percent_of(100, Int.max_value()) == Int.max_value()
+expect read_percent("100") == 100 and read_percent("100.0001") is none
+expect read_shares("0.00000001") == 0.00000001 and read_shares("0.000000001") is none

@@ -1,0 +1,72 @@
+// Reads the CSV files that staff keep, and says where any mistake is.
+import csv
+import unicode
+import ./units { Kg, Percent }
+
+pub data Problem { file: Text, line: Int?, message: Text }
+
+Problem is Shown {
+  fn text(self) -> Text {
+    if @line is some(line) { "{@file}, line {line}: {@message}" } else { "{@file}: {@message}" }
+  }
+}
+
+pub data Sheet { file: Text, text: Text }
+
+pub type Row { file: Str, reader: read csv.Reader }
+
+pub fn Sheet.problem(self, message: Str) -> Problem { Problem { file: @file, line: none, message } }
+
+fn Sheet.malformed(self, error: csv.ParseError) -> Problem {
+  Problem { file: @file, line: error.line, message: "{error.kind.message()}" }
+}
+
+// The sheet needs all of `columns`, in any order, and may have others. Blank rows are skipped.
+pub fn Sheet.each_row(self, columns: [Str], handle: fn(Row) fails Problem) {
+  var reader = csv.named_reader(@text, ',') catch e { fail @malformed(e) }
+  reader.rename_columns(name => name.trim().lower_ascii()) catch e { fail @malformed(e) }
+  for column in columns {
+    if not reader.names.any(name => name == column) { fail @problem("there's no {column} column") }
+  }
+
+  while reader.next() catch e { fail @malformed(e) } {
+    if not reader.row.all(cell => cell.is_blank()) { handle(Row { file: @file, reader }) }
+  }
+}
+
+pub fn Row.problem(self, message: Str) -> Problem {
+  Problem { file: @file, line: @reader.line, message }
+}
+
+fn Row.cell(self, column: Str) -> Str {
+  unicode.trim(@reader.get(column) else panic("each_row was given this column"))
+}
+
+// Names are printed in statements, so one mustn't be able to forge a line there.
+pub fn Row.name(self, column: Str) -> Str {
+  name = @cell(column)
+  if name.is_empty() { fail @problem("{column} is blank") }
+  if name.char_list().any(c => c.is_unsafe_to_print()) {
+    fail @problem("{column} has a line break or another control character")
+  }
+
+  name
+}
+
+// Reads a cell of digits and a point with `parse`. An exponent is refused, since a spreadsheet that
+// saves 1.23E+11 has already lost digits.
+pub fn Row.number<T: Owned>(self, column: Str, expected: Str, parse: fn(Str) -> T?) -> T {
+  cell = @cell(column)
+  is_plain = cell.bytes.all(byte => byte.is_digit() or byte == '.')
+  if is_plain and parse(cell) is some(number) { return number }
+
+  fail @problem("{column} must be {expected}, but is \"{cell}\"")
+}
+
+pub fn Row.kg(self, column: Str) -> Kg {
+  @number(column, "a whole number of kilograms", units.read_kg)
+}
+
+pub fn Row.percent(self, column: Str) -> Percent {
+  @number(column, "from 0 to 100, with at most 4 decimal places", units.read_percent)
+}

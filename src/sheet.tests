@@ -1,0 +1,38 @@
+// Reads a sheet of names and kilograms, and returns its rows or the message for its mistake.
+fn read_weights(text: Str) -> Text {
+  var rows = ""
+  Sheet { file: "a.csv", text }.each_row(["name", "kg"], row => {
+    rows.add("{row.name("name")}={row.kg("kg")};")
+  }) catch problem {
+    return problem.text()
+  }
+
+  rows
+}
+
+test "a sheet is read as a spreadsheet saves it" {
+  expect read_weights("\u{feff}Note, KG ,Name\r\nx,5.0, Ann \r\n,,\r\n\r\n,7,\"Bo, Ltd\"\r\n")
+    == "Ann=5;Bo, Ltd=7;"
+}
+
+test "a missing column is refused, even if there are no rows" {
+  expect read_weights("name\n") == "a.csv: there's no kg column"
+  expect read_weights("") == "a.csv: there's no name column"
+}
+
+test "malformed CSV is refused, with its line" {
+  expect read_weights("name,kg\nAnn,1\nBo,1,000\n").starts_with("a.csv, line 3: ")
+  expect read_weights("name,kg,KG\n").starts_with("a.csv, line 1: ")
+}
+
+test "kilograms are never guessed at" {
+  kg = each("", "-1", "1.5", "1E+3", "1 000", ".", "9223372036854775808")
+  expect read_weights("name,kg\nAnn,{kg}\n")
+    == "a.csv, line 2: kg must be a whole number of kilograms, but is \"{kg}\""
+}
+
+test "a name is one line that isn't blank" {
+  expect read_weights("name,kg\n ,1\n") == "a.csv, line 2: name is blank"
+  expect read_weights("name,kg\n\"A\nB\",1\n")
+    == "a.csv, line 2: name has a line break or another control character"
+}
