@@ -2,10 +2,12 @@
 import ./units { Kg }
 
 // Kilograms on the scale, to the gram.
-pub type Weight = Decimal(3) where it >= 0
+pub type Weight = AnyWeight where it >= 0
+pub type AnyWeight = Decimal(3)
 
 // Kilograms of whole fish for each kilogram landed. Processing never adds weight.
-pub type Factor = Decimal(4) where it >= 1
+pub type Factor = AnyFactor where it >= 1
+pub type AnyFactor = Decimal(4)
 
 // Has enough places to hold a Weight times a Factor without rounding.
 pub type WholeWeight = Decimal(7) where it >= 0
@@ -16,6 +18,10 @@ const whole_weight_units_per_kg = 10_000_000
 pub data Landed { form: Text, weight: Weight, factor: Factor }
 
 pub data Conversion { exact: WholeWeight, kg: Kg }
+
+pub fn read_weight(text: Str) -> Weight? { Weight.of(try AnyWeight.read(text)) }
+
+pub fn read_factor(text: Str) -> Factor? { Factor.of(try AnyFactor.read(text)) }
 
 // Returns none if the weight is too large to hold.
 pub fn Landed.whole_weight(self) -> WholeWeight? {

@@ -1,0 +1,174 @@
+// Checks the office's six sheets against each other, and builds a Fishery from them.
+import unicode { name_key }
+import ./landings { Factor, Landed }
+import ./season { Fishery, Group, Holder, Terms }
+import ./settlement { LastSeason }
+import ./sheet { Row, Sheet }
+import ./units
+
+pub data Records {
+  season: Sheet,
+  groups: Sheet,
+  holders: Sheet,
+  factors: Sheet,
+  last_season: Sheet,
+  landings: Sheet,
+}
+
+// The Maps here are all keyed by `name_key`, so "North" and "north" can't be two groups with a cap
+// each.
+data Form { name: Text, factor: Factor }
+data Account { holder: Holder, group_key: Text, has_last_season: Bool = false }
+
+fn new_key<V>(row: Row, column: Str, listed: Map<Text, V>) -> Text {
+  key = name_key(row.name(column))
+  if listed.has(key) {
+    fail row.problem("{column} \"{row.name(column)}\" is listed twice")
+  }
+
+  key
+}
+
+fn known_key<V>(row: Row, column: Str, listed: Map<Text, V>, list: Sheet) -> Text {
+  key = name_key(row.name(column))
+  if not listed.has(key) {
+    fail row.problem("{column} \"{row.name(column)}\" isn't in {list.file}")
+  }
+
+  key
+}
+
+fn read_year(row: Row) -> u16 {
+  row.number("season", "a year", cell => u16.of(try cell.to_int()))
+}
+
+fn Records.read_terms(self) -> Terms {
+  var terms: Terms? = none
+  @season.each_row(["season", "allowable_catch_kg", "reserve_kg", "carryover_percent"], row => {
+    if terms is not none { fail row.problem("there can be only one season") }
+    allowable_catch = row.kg("allowable_catch_kg")
+    reserve = row.kg("reserve_kg")
+    if reserve > allowable_catch {
+      fail row.problem("the reserve is more than the allowable catch")
+    }
+
+    terms = Terms {
+      year: read_year(row),
+      allowable_catch,
+      reserve,
+      carryover_percent: row.percent("carryover_percent"),
+    }
+  })
+
+  terms else fail @season.problem("there's no season below the headings")
+}
+
+fn Records.read_groups(self) -> Map<Text, Group> {
+  var groups = Map<Text, Group>()
+  @groups.each_row(["group", "cap_percent"], row => {
+    key = new_key(row, "group", groups)
+    groups[key] = Group {
+      name: row.name("group"),
+      cap_percent: row.percent("cap_percent"),
+      holders: [],
+    }
+  })
+
+  groups
+}
+
+fn Records.read_holders(self, groups: Map<Text, Group>) -> Map<Text, Account> {
+  var accounts = Map<Text, Account>()
+  @holders.each_row(["holder", "group", "shares"], row => {
+    key = new_key(row, "holder", accounts)
+    holder = Holder {
+      name: row.name("holder"),
+      shares: row.number("shares", "0 or more, with at most 8 decimal places", units.read_shares),
+      last: LastSeason { allocation: 0, owed: 0 },
+      landed: [],
+    }
+
+    accounts[key] = Account { holder, group_key: known_key(row, "group", groups, @groups) }
+  })
+
+  if accounts.all((_, account) => account.holder.shares == 0) {
+    fail @holders.problem("nobody holds any shares")
+  }
+
+  accounts
+}
+
+fn Records.read_factors(self) -> Map<Text, Form> {
+  var forms = Map<Text, Form>()
+  @factors.each_row(["form", "factor"], row => {
+    key = new_key(row, "form", forms)
+    factor = row.number("factor", "1 or more, with at most 4 decimal places", landings.read_factor)
+    forms[key] = Form { name: row.name("form"), factor }
+  })
+
+  forms
+}
+
+// A holder who has left still has to be among the holders, or what they owe would vanish.
+fn Records.add_last_season(self, edit accounts: Map<Text, Account>, terms: Terms) {
+  @last_season.each_row(["season", "holder", "allocation_kg", "owed_kg"], row => {
+    // A sheet that's left over from the year before would charge its overruns twice.
+    year = read_year(row)
+    if Int(year) + 1 != terms.year {
+      fail row.problem("season {year} isn't the one before {terms.year}")
+    }
+
+    key = known_key(row, "holder", accounts, @holders)
+    edit account = accounts.get(key) else panic("the key is known")
+    if account.has_last_season {
+      fail row.problem("holder \"{account.holder.name}\" is listed twice")
+    }
+
+    account.holder.last = LastSeason {
+      allocation: row.kg("allocation_kg"),
+      owed: row.kg("owed_kg"),
+    }
+
+    account.has_last_season = true
+  })
+}
+
+fn Records.add_landings(self, edit accounts: Map<Text, Account>, forms: Map<Text, Form>) {
+  @landings.each_row(["holder", "form", "weight_kg"], row => {
+    key = known_key(row, "holder", accounts, @holders)
+    edit account = accounts.get(key) else panic("the key is known")
+
+    // If their row was only left out, all that they landed would be charged as an overrun.
+    if not account.has_last_season {
+      fail row.problem("holder \"{account.holder.name}\" isn't in {@last_season.file}")
+    }
+
+    form = forms.get(known_key(row, "form", forms, @factors)) else panic("the key is known")
+    weight =
+      row.number("weight_kg", "0 or more, with at most 3 decimal places", landings.read_weight)
+    if edit account.holder.landed.first_where(each => each.form == form.name) is some(landed) {
+      landed.weight = landed.weight.checked_add(weight)
+        else fail row.problem("the weights are too large to add up")
+    } else {
+      account.holder.landed.push(Landed { form: form.name, weight, factor: form.factor })
+    }
+  })
+}
+
+// Everything is put in order of name, so that the order of the rows never decides a tie.
+pub fn Records.fishery(self) -> Fishery {
+  terms = @read_terms()
+  var groups = @read_groups()
+  var accounts = @read_holders(groups)
+  @add_last_season(edit accounts, terms)
+  @add_landings(edit accounts, @read_factors())
+
+  for key in accounts.keys().sorted() {
+    edit account = accounts.get(key) else panic("the key is known")
+    account.holder.landed.sort_by(landed => name_key(landed.form))
+    edit group = groups.get(account.group_key) else panic("a holder's group is known")
+    group.holders.push(account.holder)
+  }
+
+  Fishery { terms, groups: groups.values().sorted_by(group => name_key(group.name)) }
+}
