@@ -27,6 +27,15 @@ pub data Opening { reserve: Kg, rounds: List<Round>, groups: List<GroupAllocatio
 
 pub type TooLarge = shares | holder(Text)
 
+TooLarge is Shown {
+  fn text(self) -> Text {
+    match self {
+      :shares => "the shares are too large to add up"
+      :holder(name) => "the kilograms of holder \"{name}\" are too large to add up"
+    }
+  }
+}
+
 spec fn shares_of(group: Group) -> Int { group.holders.sum(holder => holder.shares.units) }
 
 spec fn base_of(group: GroupAllocation) -> Int { group.holders.sum(holder => holder.base) }
@@ -153,4 +162,30 @@ pub fn Fishery.open(self) -> Opening {
   }
 
   Opening { reserve: @terms.reserve + sharing.unplaced, rounds: sharing.rounds, groups }
+}
+
+// One holder, beside what they and their group were allocated.
+pub data Entry {
+  holder: read Holder,
+  allocation: read Allocation,
+  group: read Group,
+  group_allocation: read GroupAllocation,
+}
+
+// `opening` has to be this fishery's.
+pub fn Fishery.entries(self, opening: Opening) -> List<Entry> {
+  var entries = List<Entry>()
+  for g, group in @groups {
+    group_allocation = opening.groups[g]
+    for h, holder in group.holders {
+      entries.push(Entry {
+        holder,
+        allocation: group_allocation.holders[h],
+        group,
+        group_allocation,
+      })
+    }
+  }
+
+  entries
 }
