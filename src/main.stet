@@ -2,6 +2,7 @@
 import cli
 import io
 import system
+import ./balances
 import ./records { Records }
 import ./season
 import ./sheet { Sheet }
@@ -10,7 +11,8 @@ import ./summary
 // Turns an allowable catch into whole-kilogram allocations. FOLDER holds season.csv, groups.csv,
 // holders.csv, factors.csv, last_season.csv and landings.csv, and is never changed.
 type Command =
-  | summary(folder: cli.File)  // show the reserve, and every group's and holder's kilograms
+  | summary(folder: cli.File)   // show the reserve, and every group's and holder's kilograms
+  | balances(folder: cli.File)  // print the allocations as CSV, for next season's last_season.csv
 
 Command is cli.Cli
 
@@ -30,9 +32,13 @@ fn read_fishery(folder: Path) -> season.Fishery {
 }
 
 fn report(command: Command) -> Text {
-  :summary(folder) = command
+  :summary(folder) | :balances(folder) = command
   fishery = read_fishery(folder.path())
-  summary.summary(fishery, fishery.open())
+  opening = fishery.open()
+  match command {
+    :summary(_) => summary.summary(fishery, opening)
+    :balances(_) => balances.balances(fishery, opening)
+  }
 }
 
 fn report_error(exit_code: u8, message: Str) -> u8 {

@@ -109,3 +109,48 @@ test "a damaged file is accepted or refused, and never causes a panic" (
     }
   })
 }
+
+test "the example's balances" with scenarios {
+  with_example(() => {
+    expect run_command("balances cod").stdout.lines()[..5] == [
+      "season,holder,base_kg,carryover_kg,deducted_kg,allocation_kg,owed_kg",
+      "2027,Ida Dunn,12723,0,12723,0,1474",
+      "2027,Jon Dunn,114510,0,0,114510,0",
+      "2027,Cormorant Ltd,185455,0,6689,178766,0",
+      "2027,Eider & Sons,114545,3190,0,117735,0",
+    ]
+  })
+}
+
+// Makes the folder ready for `year`, after a season in which nobody fished.
+fn roll_over(year: Int) {
+  write_file("cod/last_season.csv", run_command("balances cod").stdout)
+  write_file("cod/landings.csv", "holder,form,weight_kg")
+  write_file(
+    "cod/season.csv",
+    "season,allowable_catch_kg,reserve_kg,carryover_percent\n{year},1000003,25000,10",
+  )
+}
+
+test "an overrun follows its holder from season to season until it's repaid" with scenarios {
+  with_example(() => {
+    add_row("cod/landings.csv", "2026-11-01,Ida Dunn,whole,15000")
+    expect run_command("balances cod").stdout.lines()[1] == "2027,Ida Dunn,12723,0,12723,0,16474"
+    roll_over(2028)
+    expect run_command("balances cod").stdout.lines()[1] == "2028,Ida Dunn,12723,0,12723,0,3751"
+    roll_over(2029)
+    expect run_command("balances cod").stdout.lines()[1] == "2029,Ida Dunn,12723,0,3751,8972,0"
+    roll_over(2030)
+    expect run_command("balances cod").stdout.lines()[1] == "2030,Ida Dunn,12723,897,0,13620,0"
+  })
+}
+
+test "an awkward name is read back from the balances, and can't run as a formula" with scenarios {
+  name = each("=1+1", "'=1", "''=1", "007", "'007", "''007", "'t Hoen", "-x", "Þór", `"A, ""B"""`)
+  with_example(() => {
+    add_row("cod/holders.csv", "{name},Dunn,10")
+    expect not run_command("balances cod").stdout.contains(",=")
+    roll_over(2028)
+    expect run_command("balances cod").stderr == ""
+  })
+}

@@ -42,9 +42,10 @@ fn Row.cell(self, column: Str) -> Str {
   unicode.trim(@reader.get(column) else panic("each_row was given this column"))
 }
 
-// Names are printed in statements, so one mustn't be able to forge a line there.
-pub fn Row.name(self, column: Str) -> Str {
-  name = @cell(column)
+// Names are printed in statements, so one mustn't be able to forge a line there. A name that
+// looks like a formula has a ' before it in the balances that we wrote.
+pub fn Row.name(self, column: Str) -> Text {
+  name = csv.unescape_formula(@cell(column))
   if name.is_empty() { fail @problem("{column} is blank") }
   if name.char_list().any(c => c.is_unsafe_to_print()) {
     fail @problem("{column} has a line break or another control character")
