@@ -12,7 +12,7 @@ pub type AnyFactor = Decimal(4)
 // Has enough places to hold a Weight times a Factor without rounding.
 pub type WholeWeight = Decimal(7) where it >= 0
 
-const whole_weight_units_per_kg = 10_000_000
+pub const whole_weight_units_per_kg = 10_000_000
 
 // All that a holder landed in one form, such as gutted or filleted.
 pub data Landed { form: Text, weight: Weight, factor: Factor }

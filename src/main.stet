@@ -2,19 +2,29 @@
 import cli
 import io
 import system
+import unicode { name_key }
 import ./balances
 import ./records { Records }
 import ./season
 import ./sheet { Sheet }
+import ./statement
 import ./summary
 
 // Turns an allowable catch into whole-kilogram allocations. FOLDER holds season.csv, groups.csv,
 // holders.csv, factors.csv, last_season.csv and landings.csv, and is never changed.
 type Command =
-  | summary(folder: cli.File)   // show the reserve, and every group's and holder's kilograms
+  | summary(folder: cli.File)  // show the reserve, and every group's and holder's kilograms
   | balances(folder: cli.File)  // print the allocations as CSV, for next season's last_season.csv
+  | statements(folder: cli.File, Statements)  // print every holder's statement, a page each
+
+data Statements {
+  holder: Text?,  // print only this holder's
+}
 
 Command is cli.Cli
+Statements is cli.Cli { holder as "--holder NAME" }
+
+type UnknownHolder { name: Text }
 
 fn read_sheet(folder: Path, file: Str) -> Sheet {
   Sheet { file, text: io.read_text("{folder}/{file}") }
@@ -31,13 +41,25 @@ fn read_fishery(folder: Path) -> season.Fishery {
   }.fishery()
 }
 
+// A form feed separates the statements, so that each is printed on its own page.
+fn statements(fishery: season.Fishery, opening: season.Opening, holder: Text?) -> Text {
+  var entries = fishery.entries(opening)
+  if holder is some(name) {
+    entries.retain(entry => name_key(entry.holder.name) == name_key(name))
+    if entries.is_empty() { fail UnknownHolder { name } }
+  }
+
+  entries.map(entry => statement.statement(entry, fishery.terms, opening)).join("\u{c}\n")
+}
+
 fn report(command: Command) -> Text {
-  :summary(folder) | :balances(folder) = command
+  :summary(folder) | :balances(folder) | :statements(folder, _) = command
   fishery = read_fishery(folder.path())
   opening = fishery.open()
   match command {
     :summary(_) => summary.summary(fishery, opening)
     :balances(_) => balances.balances(fishery, opening)
+    :statements(_, options) => statements(fishery, opening, options.holder)
   }
 }
 
@@ -51,6 +73,7 @@ fn main() -> u8 {
     return match failure {
       sheet.Problem(problem) => report_error(1, problem.text())
       season.TooLarge(amount) => report_error(1, amount.text())
+      UnknownHolder(unknown) => report_error(2, "holder \"{unknown.name}\" isn't in holders.csv")
       io.Error(error) => report_error(2, error.unquoted())
     }
   }

@@ -3,6 +3,8 @@ import server/scenarios { CommandResult, read_file, run_command, start_command, 
 
 const example = embed "../example/"
 const expected_summary: Str = embed "../test/expected/summary.txt"
+const expected_ida: Str = embed "../test/expected/ida.txt"
+const expected_fulmar: Str = embed "../test/expected/fulmar.txt"
 
 fn with_example(scene: fn()) {
   paths = example.map(((name, _)) => "cod/{name}")
@@ -152,5 +154,29 @@ test "an awkward name is read back from the balances, and can't run as a formula
     expect not run_command("balances cod").stdout.contains(",=")
     roll_over(2028)
     expect run_command("balances cod").stderr == ""
+  })
+}
+
+test "statements for an overrun that's carried forward, and for a limited carryover"
+    with scenarios {
+  with_example(() => {
+    expect run_command(`statements cod --holder "ida dunn"`)
+      == CommandResult { stdout: expected_ida }
+    expect run_command(`statements cod --holder "Fulmar Boats"`)
+      == CommandResult { stdout: expected_fulmar }
+    expect run_command("statements cod --holder Zed")
+      == refusal(2, `holder "Zed" isn't in holders.csv`)
+  })
+}
+
+test "every holder gets a page, which names nobody else" with scenarios {
+  with_example(() => {
+    names = ["Ida", "Jon", "Cormorant", "Eider", "Aurora", "Boreal", "Fulmar", "Gannet"]
+    pages = run_command("statements cod").stdout
+    expect pages.split('\u{c}')
+        .map(page => names.filter(name => page.contains(name)).join("+"))
+        .join(" ")
+      == names.join(" ")
+    expect pages.contains("= 433,876.335 kg\n     Over the cap, so held at it: 300,000 kg\n\n")
   })
 }
