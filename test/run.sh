@@ -6,3 +6,13 @@ cp -R "$here/../example" cod
 
 "$PROGRAM" summary cod > out
 diff "$here/expected/summary.txt" out
+
+"$PROGRAM" statements cod --holder 'Ida Dunn' > out
+diff "$here/expected/ida.txt" out
+
+# Balances that couldn't be written mustn't pass for complete ones.
+if [ -w /dev/full ]; then
+  code=0
+  "$PROGRAM" balances cod > /dev/full 2> err || code=$?
+  [ "$code" = 3 ]
+fi
