@@ -74,6 +74,13 @@ spec fn is_stake_of(stake: Stake, group: Group, terms: Terms) -> Bool {
       < (stake.cap + 1) * whole_percent
 }
 
+// None of the holder's sums can overflow.
+spec fn is_in_range(holder: Holder, terms: Terms) -> Bool {
+  landings.exact_units(holder.landed) <= Int.max_value()
+    and holder.last.owed <= 1 << 62
+    and holder.last.allocation + terms.allowable_catch <= Int.max_value()
+}
+
 fn Group.stake(self, terms: Terms) -> Stake {
   claim is_stake_of(result, self, terms)
 
@@ -84,6 +91,7 @@ fn Group.stake(self, terms: Terms) -> Stake {
 }
 
 fn Holder.allocate(self, base: Kg, terms: Terms) -> Allocation {
+  claim if base <= terms.allowable_catch and is_in_range(self, terms) { succeeds }
   claim if succeeds { result.base == base and is_settled(result, self, terms) }
 
   landed = landings.convert(@landed) else fail TooLarge.holder(@name)
@@ -94,6 +102,10 @@ fn Holder.allocate(self, base: Kg, terms: Terms) -> Allocation {
 
 fn Group.allocate(self, stake: Stake, base: Kg, terms: Terms) -> GroupAllocation {
   proved require base == 0 or shares_of(self) > 0
+  claim if base <= terms.allowable_catch and @holders.all(holder => is_in_range(holder, terms)) {
+    succeeds
+  }
+
   claim if succeeds {
     result.stake == stake
       and result.base == base
@@ -115,6 +127,12 @@ fn Fishery.has_too_many_shares(self) -> Bool {
 pub fn Fishery.open(self) -> Opening {
   claim terminates
   claim if succeeds { result.groups.size == @groups.size }
+
+  // A season is refused only for amounts that are too large to hold.
+  claim if @groups.sum(group => shares_of(group)) <= Int.max_value()
+      and @groups.all(group => group.holders.all(holder => is_in_range(holder, @terms))) {
+    succeeds
+  }
 
   // Base allocations plus the reserve equal the allowable catch exactly.
   claim if succeeds {
