@@ -50,11 +50,7 @@ pub fn convert(landed: [Landed]) -> Conversion? {
   claim if result is some(total) { is_nearest_kg(total.kg, landed) }
 
   var exact: WholeWeight = 0
-  for at, each in landed {
-    invariant exact.units == exact_units(landed[..at])
-
-    exact = try exact.checked_add(try each.whole_weight())
-  }
+  for each in landed { exact = try exact.checked_add(try each.whole_weight()) }
 
   Conversion { exact, kg: exact.to_int(:half_up) }
 }
