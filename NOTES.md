@@ -27,3 +27,25 @@
    goes to the reserve beyond what was set aside only when no group can take it.
 6. A statement shows every step and every rounding that led to the holder's final kilograms.
 7. A mistake in the files stops the run, and is never guessed at or skipped.
+
+## Other rules
+
+- Names of holders, groups and forms match whatever their case and the spaces at their ends. The
+  "order of name" is that of the lower-case names, character by character, so h10 comes before h2.
+- A name can't be blank, or contain a line break or another control character.
+- In `balances`, a name that a spreadsheet would run as a formula gets a ' before it. Such a mark is
+  dropped when a name is read.
+- Numbers are digits and a point: no sign, exponent or thousands separator. Too many decimal places
+  are refused, and not rounded.
+- The run stops at the first mistake, names its file and line, and prints nothing else.
+- last_season.csv has to be for the year before the season. Landings aren't checked by date, and two
+  equal rows are two landings.
+- A holder with landings needs a row in last_season.csv, even if their allocation was 0.
+- Every form that's landed needs a factor, including whole fish.
+- A season in which nobody holds shares is refused. A group may have no holders.
+- Holders are settled one by one. One's unused allowance doesn't cover another's overrun, even in
+  the same group. An overrun bears no penalty or interest.
+- A holder with 0 shares has no base allocation, but keeps any carryover and any debt.
+- A statement names no other holder or group. It does show the totals of each round.
+- Amounts that 64 bits can't hold are refused: about 92 billion shares in all, or 922 billion
+  kilograms landed by one holder.
