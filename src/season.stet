@@ -3,8 +3,10 @@
 import ./caps { Round, Stake, is_fair }
 import ./landings { Conversion, Landed }
 import ./rounding { divide, is_rounded_share }
-import ./settlement { LastSeason, Settlement, balance, limits_carryover, repays_overrun }
-import ./units { Kg, Percent, Shares, percent_of, whole_percent }
+import ./settlement {
+  LastSeason, Settlement, balance, has_right_working, limits_carryover, repays_overrun,
+}
+import ./units { Kg, Percent, Shares, is_percent_of, percent_of, whole_percent }
 
 // What the office decided for the season that opens in `year`.
 pub data Terms { year: u16, allowable_catch: Kg, reserve: Kg, carryover_percent: Percent }
@@ -42,7 +44,11 @@ spec fn base_of(group: GroupAllocation) -> Int { group.holders.sum(holder => hol
 
 spec fn is_settled(allocation: Allocation, holder: Holder, terms: Terms) -> Bool {
   left = balance(holder.last, allocation.landed.kg)
-  landings.is_nearest_kg(allocation.landed.kg, holder.landed)
+  allocation.landed.exact.units == landings.exact_units(holder.landed)
+    and landings.is_nearest_kg(allocation.landed.kg, holder.landed)
+    and has_right_working(
+      allocation.settlement, left, holder.last.allocation, terms.carryover_percent,
+    )
     and repays_overrun(allocation.settlement, left, allocation.base)
     and limits_carryover(
       allocation.settlement.carryover, left, holder.last.allocation, terms.carryover_percent,
@@ -69,9 +75,7 @@ spec fn is_allocated(allocated: GroupAllocation, group: Group, terms: Terms) -> 
 // The stake is all of the holders' shares, and the most whole kilograms that are within the cap.
 spec fn is_stake_of(stake: Stake, group: Group, terms: Terms) -> Bool {
   stake.shares.units == shares_of(group)
-    and stake.cap * whole_percent
-      <= terms.allowable_catch * group.cap_percent.units
-      < (stake.cap + 1) * whole_percent
+    and is_percent_of(stake.cap, group.cap_percent, terms.allowable_catch)
 }
 
 // None of the holder's sums can overflow.

@@ -1,5 +1,5 @@
 // Settles a holder's last season, and applies the outcome to this season's base allocation.
-import ./units { Kg, Percent, percent_of, whole_percent }
+import ./units { Kg, Percent, is_percent_of, percent_of, whole_percent }
 
 // `owed` is what was still left of earlier overruns once `allocation` had been issued.
 pub data LastSeason { allocation: Kg, owed: Kg }
@@ -37,6 +37,18 @@ pub spec fn limits_carryover(
     and (carryover == max(balance, 0) or (carryover + 1) * whole_percent > allocation * limit.units)
 }
 
+// The figures that a statement shows on the way to the carryover or the deduction are right too.
+pub spec fn has_right_working(
+  settlement: Settlement,
+  balance: Int,
+  allocation: Int,
+  limit: Percent,
+) -> Bool {
+  settlement.overrun == max(-balance, 0)
+    and settlement.unused == max(balance, 0)
+    and is_percent_of(settlement.carryover_limit, limit, allocation)
+}
+
 // `landed` is in kilograms of whole fish. Returns none if an amount is too large to hold.
 pub fn settle(last: LastSeason, landed: Kg, carryover_percent: Percent, base: Kg) -> Settlement? {
   claim if landed + last.owed <= Int.max_value() and base + last.allocation <= Int.max_value() {
@@ -51,6 +63,10 @@ pub fn settle(last: LastSeason, landed: Kg, carryover_percent: Percent, base: Kg
         last.allocation,
         carryover_percent,
       )
+  }
+
+  claim if result is some(settled) {
+    has_right_working(settled, balance(last, landed), last.allocation, carryover_percent)
   }
 
   // Nobody gains by overfishing: over the two seasons, what a holder takes and may still take, less

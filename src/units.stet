@@ -21,9 +21,14 @@ pub fn read_shares(text: Str) -> Shares? { Shares.of(try AnyShares.read(text)) }
 
 pub fn read_percent(text: Str) -> Percent? { Percent.of(try AnyPercent.read(text)) }
 
+// `part` is the most whole kilograms that are within `percent` of `kg`.
+pub spec fn is_percent_of(part: Int, percent: Percent, kg: Int) -> Bool {
+  part * whole_percent <= kg * percent.units < (part + 1) * whole_percent
+}
+
 // Caps and carryover limits are upper bounds, so they're rounded down.
 pub fn percent_of(percent: Percent, kg: Kg) -> Kg {
-  claim result * whole_percent <= kg * percent.units < (result + 1) * whole_percent
+  claim is_percent_of(result, percent, kg)
 
   kg.mul_div(percent.units, whole_percent, :floor) else panic("a part is no more than the whole")
 }
