@@ -14,8 +14,16 @@ pub data Round { kg: Kg, shares: Shares }
 // `kg` has an amount for each stake. `unplaced` is what no group could take.
 pub data Sharing { rounds: List<Round>, kg: List<Kg>, unplaced: Kg }
 
+// The group's exact share of the round is more than its cap. The claims use this and none of the
+// three methods below, so that a slip in one of those can't change what's claimed.
+pub spec fn exceeds_cap(stake: Stake, round: Round) -> Bool {
+  round.kg * stake.shares.units > stake.cap * round.shares.units
+}
+
 // Each round offers more for a share than the one before, so a group that's over stays over.
 pub fn Stake.is_over_cap(self, round: Round) -> Bool {
+  claim result == exceeds_cap(self, round)
+
   i128(round.kg) * @shares.units > i128(@cap) * round.shares.units
 }
 
@@ -28,22 +36,39 @@ fn Stake.open_shares(self, round: Round) -> Shares {
 }
 
 spec fn held_total(stakes: [Stake], round: Round) -> Int {
-  stakes.sum(stake => stake.held_kg(round))
+  stakes.sum(stake => if exceeds_cap(stake, round) { stake.cap } else { 0 })
 }
 
 spec fn open_total(stakes: [Stake], round: Round) -> Int {
-  stakes.sum(stake => stake.open_shares(round).units)
+  stakes.sum(stake => if exceeds_cap(stake, round) { 0 } else { stake.shares.units })
 }
 
 // `next` offers what's left once the groups that are over in `round` are held at their caps.
-spec fn follows(next: Round, round: Round, pool: Kg, stakes: [Stake]) -> Bool {
+spec fn follows(next: Round, round: Round, pool: Int, stakes: [Stake]) -> Bool {
   next.kg == pool - held_total(stakes, round) and next.shares.units == open_total(stakes, round)
+}
+
+// The first round offers the whole pool to all of the shares. Each later one follows from the one
+// before, and holds at least one more group. The last puts no further group over its cap.
+pub spec fn are_rounds_of(rounds: [Round], pool: Int, stakes: [Stake]) -> Bool {
+  rounds.last() is some(last)
+    and rounds[0].kg == pool
+    and rounds[0].shares.units == stakes.sum(stake => stake.shares.units)
+    and follows(last, last, pool, stakes)
+    and every i in 1..rounds.size {
+      follows(rounds[i], rounds[i - 1], pool, stakes) and rounds[i].shares < rounds[i - 1].shares
+    }
 }
 
 // Returns the rounds up to the first that puts no further group over its cap.
 fn redistribute(pool: Kg, stakes: [Stake]) -> List<Round> {
   claim terminates
-  claim result.last() is some(last) and follows(last, last, pool, stakes)
+  claim are_rounds_of(result, pool, stakes)
+  claim result.last() is some(last) and every earlier in result {
+    every stake in stakes {
+      if exceeds_cap(stake, earlier) { exceeds_cap(stake, last) }
+    }
+  }
 
   var round = Round { kg: pool, shares: stakes.sum(stake => stake.shares) }
   var rounds: List<Round> = [round]
@@ -51,7 +76,19 @@ fn redistribute(pool: Kg, stakes: [Stake]) -> List<Round> {
   loop {
     invariant rounds.last() == round and follows(round, previous, pool, stakes)
     invariant every stake in stakes {
-      if stake.is_over_cap(previous) { stake.is_over_cap(round) }
+      if exceeds_cap(stake, previous) { exceeds_cap(stake, round) }
+    }
+
+    invariant rounds[0].kg == pool
+      and rounds[0].shares.units == stakes.sum(stake => stake.shares.units)
+    invariant every i in 1..rounds.size {
+      follows(rounds[i], rounds[i - 1], pool, stakes) and rounds[i].shares < rounds[i - 1].shares
+    }
+
+    invariant every earlier in rounds {
+      every stake in stakes {
+        if exceeds_cap(stake, earlier) { exceeds_cap(stake, round) }
+      }
     }
 
     decreases round.shares.units
@@ -62,10 +99,11 @@ fn redistribute(pool: Kg, stakes: [Stake]) -> List<Round> {
       shares: stakes.sum(stake => stake.open_shares(round)),
     }
 
+    prove follows(next, round, pool, stakes)
     if next == round { return rounds }
 
     prove every stake in stakes {
-      if stake.is_over_cap(round) { stake.is_over_cap(next) }
+      if exceeds_cap(stake, round) { exceeds_cap(stake, next) }
     } by {
       stays_over(stake, round, next)
     }
@@ -79,7 +117,7 @@ fn redistribute(pool: Kg, stakes: [Stake]) -> List<Round> {
 // A group gets its cap if the last round's rate would put it over, and otherwise its share at that
 // rate, rounded up or down.
 pub spec fn is_fair(kg: Int, stake: Stake, last: Round) -> Bool {
-  if last.kg * stake.shares.units > stake.cap * last.shares.units {
+  if exceeds_cap(stake, last) {
     kg == stake.cap
   } else if stake.shares == 0 {
     kg == 0
@@ -94,8 +132,15 @@ pub fn share_out(pool: Kg, stakes: [Stake]) -> Sharing {
   claim result.kg.size == stakes.size
   claim result.kg.sum() + result.unplaced == pool
   claim every i, stake in stakes { result.kg[i] <= stake.cap }
+  claim are_rounds_of(result.rounds, pool, stakes)
   claim result.rounds.last() is some(last)
     and every i, stake in stakes { is_fair(result.kg[i], stake, last) }
+  claim every round in result.rounds {
+    every i, stake in stakes {
+      if exceeds_cap(stake, round) { result.kg[i] == stake.cap }
+    }
+  }
+
   claim if result.unplaced > 0 {
     every i, stake in stakes { stake.shares == 0 or result.kg[i] == stake.cap }
   }
@@ -105,6 +150,8 @@ pub fn share_out(pool: Kg, stakes: [Stake]) -> Sharing {
 
   // A cap is a whole number, so rounding up a share that's within it can't pass it.
   parts = divide(last.kg, stakes.map(stake => stake.open_shares(last)))
+  prove stakes.sum(stake => stake.held_kg(last)) == held_total(stakes, last)
+  prove stakes.sum(stake => stake.open_shares(last).units) == open_total(stakes, last)
   kg: List<Kg> = List.filled_by(stakes.size, i => stakes[i].held_kg(last) + parts[i])
   Sharing { rounds, kg, unplaced: if last.shares == 0 { last.kg } else { 0 } }
 }
@@ -112,7 +159,7 @@ pub fn share_out(pool: Kg, stakes: [Stake]) -> Sharing {
 // The groups that go over between two rounds take less, at their caps, than the later one offered.
 proof fn holding_more_frees_fish(stakes: [Stake], earlier: Round, later: Round) {
   require every stake in stakes {
-    if stake.is_over_cap(earlier) { stake.is_over_cap(later) }
+    if exceeds_cap(stake, earlier) { exceeds_cap(stake, later) }
   }
 
   spec kg = held_total(stakes, later) - held_total(stakes, earlier)
@@ -126,5 +173,5 @@ proof fn holding_more_frees_fish(stakes: [Stake], earlier: Round, later: Round) 
 
 proof fn stays_over(stake: Stake, earlier: Round, later: Round) {
   require earlier.kg * later.shares.units < later.kg * earlier.shares.units
-  claim if stake.is_over_cap(earlier) { stake.is_over_cap(later) }
+  claim if exceeds_cap(stake, earlier) { exceeds_cap(stake, later) }
 }

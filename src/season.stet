@@ -1,6 +1,6 @@
 // Opens a season: sets the reserve aside, shares out the rest under the caps, and settles each
 // holder's last season against their share.
-import ./caps { Round, Stake, is_fair }
+import ./caps { Round, Stake, are_rounds_of, exceeds_cap, is_fair }
 import ./landings { Conversion, Landed }
 import ./rounding { divide, is_rounded_share }
 import ./settlement {
@@ -167,6 +167,24 @@ pub fn Fishery.open(self) -> Opening {
       is_stake_of(result.groups[i].stake, group, @terms)
         and result.groups[i].base == base_of(result.groups[i])
         and is_fair(result.groups[i].base, result.groups[i].stake, last)
+    }
+  }
+
+  // Every round that's reported is a true step of the redistribution, and none is left out.
+  claim if succeeds {
+    are_rounds_of(
+      result.rounds,
+      @terms.allowable_catch - @terms.reserve,
+      result.groups.map(group => group.stake),
+    )
+  }
+
+  // A group that's reported as over its cap, in whichever round, gets exactly its cap.
+  claim if succeeds {
+    every round in result.rounds {
+      every group in result.groups {
+        if exceeds_cap(group.stake, round) { group.base == group.stake.cap }
+      }
     }
   }
 
