@@ -60,10 +60,16 @@ pub spec fn are_rounds_of(rounds: [Round], pool: Int, stakes: [Stake]) -> Bool {
     }
 }
 
+// A share is worth at least as much in `later` as in `earlier`.
+spec fn offers_no_less(later: Round, earlier: Round) -> Bool {
+  earlier.kg * later.shares.units <= later.kg * earlier.shares.units
+}
+
 // Returns the rounds up to the first that puts no further group over its cap.
 fn redistribute(pool: Kg, stakes: [Stake]) -> List<Round> {
   claim terminates
   claim are_rounds_of(result, pool, stakes)
+  claim result.last() is some(last) and offers_no_less(last, result[0])
   claim result.last() is some(last) and every earlier in result {
     every stake in stakes {
       if exceeds_cap(stake, earlier) { exceeds_cap(stake, last) }
@@ -85,6 +91,7 @@ fn redistribute(pool: Kg, stakes: [Stake]) -> List<Round> {
       follows(rounds[i], rounds[i - 1], pool, stakes) and rounds[i].shares < rounds[i - 1].shares
     }
 
+    invariant offers_no_less(round, rounds[0])
     invariant every earlier in rounds {
       every stake in stakes {
         if exceeds_cap(stake, earlier) { exceeds_cap(stake, round) }
@@ -108,6 +115,7 @@ fn redistribute(pool: Kg, stakes: [Stake]) -> List<Round> {
       stays_over(stake, round, next)
     }
 
+    proof rate_only_rises(rounds[0], round, next)
     spec previous = round
     rounds.push(next)
     round = next
@@ -126,6 +134,14 @@ pub spec fn is_fair(kg: Int, stake: Stake, last: Round) -> Bool {
   }
 }
 
+// `kg` is the group's whole cap, or else no less than its share of the first round, rounded down.
+// That round is what everyone would get if there were no caps.
+pub spec fn loses_only_to_own_cap(kg: Int, stake: Stake, first: Round) -> Bool {
+  stake.shares == 0
+    or kg == stake.cap
+    or (kg + 1) * first.shares.units > first.kg * stake.shares.units
+}
+
 // The stakes' shares have to add up to a total that a Shares can hold.
 pub fn share_out(pool: Kg, stakes: [Stake]) -> Sharing {
   claim terminates
@@ -141,6 +157,8 @@ pub fn share_out(pool: Kg, stakes: [Stake]) -> Sharing {
     }
   }
 
+  claim every i, stake in stakes { loses_only_to_own_cap(result.kg[i], stake, result.rounds[0]) }
+
   claim if result.unplaced > 0 {
     every i, stake in stakes { stake.shares == 0 or result.kg[i] == stake.cap }
   }
@@ -153,6 +171,10 @@ pub fn share_out(pool: Kg, stakes: [Stake]) -> Sharing {
   prove stakes.sum(stake => stake.held_kg(last)) == held_total(stakes, last)
   prove stakes.sum(stake => stake.open_shares(last).units) == open_total(stakes, last)
   kg: List<Kg> = List.filled_by(stakes.size, i => stakes[i].held_kg(last) + parts[i])
+  prove every i, stake in stakes { loses_only_to_own_cap(kg[i], stake, rounds[0]) } by {
+    fair_share_is_no_loss(kg[i], stake, rounds[0], last)
+  }
+
   Sharing { rounds, kg, unplaced: if last.shares == 0 { last.kg } else { 0 } }
 }
 
@@ -174,4 +196,14 @@ proof fn holding_more_frees_fish(stakes: [Stake], earlier: Round, later: Round) 
 proof fn stays_over(stake: Stake, earlier: Round, later: Round) {
   require earlier.kg * later.shares.units < later.kg * earlier.shares.units
   claim if exceeds_cap(stake, earlier) { exceeds_cap(stake, later) }
+}
+
+proof fn rate_only_rises(first: Round, round: Round, next: Round) {
+  require round.shares > 0, offers_no_less(round, first), offers_no_less(next, round)
+  claim offers_no_less(next, first)
+}
+
+proof fn fair_share_is_no_loss(kg: Kg, stake: Stake, first: Round, last: Round) {
+  require is_fair(kg, stake, last), offers_no_less(last, first), stake.shares <= first.shares
+  claim loses_only_to_own_cap(kg, stake, first)
 }

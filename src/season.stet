@@ -1,6 +1,6 @@
 // Opens a season: sets the reserve aside, shares out the rest under the caps, and settles each
 // holder's last season against their share.
-import ./caps { Round, Stake, are_rounds_of, exceeds_cap, is_fair }
+import ./caps { Round, Stake, are_rounds_of, exceeds_cap, is_fair, loses_only_to_own_cap }
 import ./landings { Conversion, Landed }
 import ./rounding { divide, is_rounded_share }
 import ./settlement {
@@ -167,6 +167,13 @@ pub fn Fishery.open(self) -> Opening {
       is_stake_of(result.groups[i].stake, group, @terms)
         and result.groups[i].base == base_of(result.groups[i])
         and is_fair(result.groups[i].base, result.groups[i].stake, last)
+    }
+  }
+
+  // No group is worse off for another group's cap.
+  claim if succeeds {
+    every group in result.groups {
+      loses_only_to_own_cap(group.base, group.stake, result.rounds[0])
     }
   }
 
