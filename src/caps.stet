@@ -67,7 +67,9 @@ spec fn offers_no_less(later: Round, earlier: Round) -> Bool {
 
 // Returns the rounds up to the first that puts no further group over its cap.
 fn redistribute(pool: Kg, stakes: [Stake]) -> List<Round> {
+  proved require stakes.sum(stake => stake.shares.units) <= Int.max_value()
   claim terminates
+  claim never panics
   claim are_rounds_of(result, pool, stakes)
   claim result.last() is some(last) and offers_no_less(last, result[0])
   claim result.last() is some(last) and every earlier in result {
@@ -101,6 +103,9 @@ fn redistribute(pool: Kg, stakes: [Stake]) -> List<Round> {
     decreases round.shares.units
 
     proof holding_more_frees_fish(stakes, previous, round)
+    prove held_total(stakes, round) <= pool
+    prove open_total(stakes, round) <= round.shares.units
+    proof methods_give_totals(stakes, round)
     next = Round {
       kg: pool - stakes.sum(stake => stake.held_kg(round)),
       shares: stakes.sum(stake => stake.open_shares(round)),
@@ -144,7 +149,9 @@ pub spec fn loses_only_to_own_cap(kg: Int, stake: Stake, first: Round) -> Bool {
 
 // The stakes' shares have to add up to a total that a Shares can hold.
 pub fn share_out(pool: Kg, stakes: [Stake]) -> Sharing {
+  proved require stakes.sum(stake => stake.shares.units) <= Int.max_value()
   claim terminates
+  claim never panics
   claim result.kg.size == stakes.size
   claim result.kg.sum() + result.unplaced == pool
   claim every i, stake in stakes { result.kg[i] <= stake.cap }
@@ -168,9 +175,18 @@ pub fn share_out(pool: Kg, stakes: [Stake]) -> Sharing {
 
   // A cap is a whole number, so rounding up a share that's within it can't pass it.
   parts = divide(last.kg, stakes.map(stake => stake.open_shares(last)))
-  prove stakes.sum(stake => stake.held_kg(last)) == held_total(stakes, last)
-  prove stakes.sum(stake => stake.open_shares(last).units) == open_total(stakes, last)
-  kg: List<Kg> = List.filled_by(stakes.size, i => stakes[i].held_kg(last) + parts[i])
+  proof methods_give_totals(stakes, last)
+  var kg = List<Kg>()
+  for i, stake in stakes {
+    invariant kg.size == i and every done in 0..i {
+      kg[done] <= stakes[done].cap and is_fair(kg[done], stakes[done], last)
+    }
+
+    invariant kg.sum() == held_total(stakes[..i], last) + parts[..i].sum()
+
+    kg.push(stake.held_kg(last) + parts[i])
+  }
+
   prove every i, stake in stakes { loses_only_to_own_cap(kg[i], stake, rounds[0]) } by {
     fair_share_is_no_loss(kg[i], stake, rounds[0], last)
   }
@@ -206,4 +222,9 @@ proof fn rate_only_rises(first: Round, round: Round, next: Round) {
 proof fn fair_share_is_no_loss(kg: Kg, stake: Stake, first: Round, last: Round) {
   require is_fair(kg, stake, last), offers_no_less(last, first), stake.shares <= first.shares
   claim loses_only_to_own_cap(kg, stake, first)
+}
+
+proof fn methods_give_totals(stakes: [Stake], round: Round) {
+  claim stakes.sum(stake => stake.held_kg(round)) == held_total(stakes, round)
+  claim stakes.sum(stake => stake.open_shares(round).units) == open_total(stakes, round)
 }

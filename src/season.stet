@@ -86,6 +86,8 @@ spec fn is_in_range(holder: Holder, terms: Terms) -> Bool {
 }
 
 fn Group.stake(self, terms: Terms) -> Stake {
+  proved require shares_of(self) <= Int.max_value()
+  claim never panics
   claim is_stake_of(result, self, terms)
 
   Stake {
@@ -125,11 +127,27 @@ fn Group.allocate(self, stake: Stake, base: Kg, terms: Terms) -> GroupAllocation
 }
 
 fn Fishery.has_too_many_shares(self) -> Bool {
-  @groups.sum(group => group.holders.sum(holder => i128(holder.shares.units))) > Int.max_value()
+  claim never panics
+  claim result == (@groups.sum(group => shares_of(group)) > Int.max_value())
+
+  var total = 0
+  for g, group in @groups {
+    invariant total == @groups[..g].sum(each => shares_of(each))
+
+    spec before = total
+    for h, holder in group.holders {
+      invariant total == before + group.holders[..h].sum(each => each.shares.units)
+
+      total = total.checked_add(holder.shares.units) else return true
+    }
+  }
+
+  false
 }
 
 pub fn Fishery.open(self) -> Opening {
   claim terminates
+  claim never panics
   claim if succeeds { result.groups.size == @groups.size }
 
   // A season is refused only for amounts that are too large to hold.
