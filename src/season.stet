@@ -237,12 +237,55 @@ pub data Entry {
   group_allocation: read GroupAllocation,
 }
 
-// `opening` has to be this fishery's.
+spec fn holder_count(groups: [Group]) -> Int { groups.sum(group => group.holders.size) }
+
+// From `start` on, `entries` has the group's first `count` holders, each beside their allocation.
+spec fn lists_holders(
+  entries: [Entry],
+  start: Int,
+  count: Int,
+  group: Group,
+  allocated: GroupAllocation,
+) -> Bool {
+  0 <= start
+    and start + count <= entries.size
+    and count <= group.holders.size
+    and count <= allocated.holders.size
+    and every at in start..start + count {
+      entries[at].holder == group.holders[at - start]
+        and entries[at].allocation == allocated.holders[at - start]
+        and entries[at].group == group
+        and entries[at].group_allocation == allocated
+    }
+}
+
+// `opening` has to be this fishery's. Every report lists the holders by calling this.
 pub fn Fishery.entries(self, opening: Opening) -> List<Entry> {
+  // Every holder is listed once, in order, with their own group and allocation.
+  claim result.size == holder_count(@groups)
+  claim opening.groups.size >= @groups.size and every g, group in @groups {
+    lists_holders(result, holder_count(@groups[..g]), group.holders.size, group, opening.groups[g])
+  }
+
   var entries = List<Entry>()
   for g, group in @groups {
+    invariant entries.size == holder_count(@groups[..g]) and g <= opening.groups.size
+    invariant every done in 0..g {
+      lists_holders(
+        entries,
+        holder_count(@groups[..done]),
+        @groups[done].holders.size,
+        @groups[done],
+        opening.groups[done],
+      )
+    }
+
     group_allocation = opening.groups[g]
+    spec before = entries
     for h, holder in group.holders {
+      invariant entries.size == before.size + h and entries[..before.size] == before
+      invariant lists_holders(entries, before.size, h, group, group_allocation)
+
       entries.push(Entry {
         holder,
         allocation: group_allocation.holders[h],
