@@ -1,3 +1,5 @@
+import ./samples { Sample }
+
 // A valid set of records, with any rows added to its sheets.
 fn records(
   season: Str = "2027,1000,100,10",
@@ -112,3 +114,16 @@ test "somebody has to hold shares" {
   holders = Sheet { file: "holders.csv", text: "holder,group,shares\nBo,South,0" }
   expect Records { ..records(), holders }.refusal() == "holders.csv: nobody holds any shares"
 }
+
+fn expect_read_back(sample: Sample) {
+  sheets = sample.files().map(file => Sheet { file: file.name, text: file.text })
+  [season, groups, holders, factors, last_season, landings] = sheets else panic("there are six")
+  expect Records { season, groups, holders, factors, last_season, landings }.fishery()
+    == sample.fishery()
+}
+
+test "every holder and every figure in the sheets reaches the fishery" {
+  expect_read_back(samples.draw(u64(each(0..samples.fixed_seeds))))
+}
+
+test "any sample's sheets are read back" (seed: u64) { expect_read_back(samples.draw(seed)) }

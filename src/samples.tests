@@ -1,0 +1,211 @@
+// Makes up seasons for the tests, and writes them out as the office's six sheets. A sample is plain
+// integers, so that a model can work on it with none of the program's arithmetic.
+import random { Rng }
+import ./landings { AnyFactor, AnyWeight, Landed }
+import ./season
+import ./settlement { LastSeason }
+import ./units { AnyPercent, AnyShares }
+
+// `factor` is in ten-thousandths.
+pub data Form { name: Text, factor: Int }
+
+pub data Landing { form: Form, grams: Int }
+
+// `shares` is in hundred-millionths.
+pub data Holder { name: Text, shares: Int, allocation: Int, owed: Int, landings: List<Landing> }
+
+// `cap` is in millionths of the allowable catch.
+pub data Group { name: Text, cap: Int, holders: List<Holder> }
+
+// `carryover` is in millionths. The forms, the groups and each group's holders are in order of
+// name.
+pub data Sample {
+  year: Int,
+  allowable_catch: Int,
+  reserve: Int,
+  carryover: Int,
+  forms: List<Form>,
+  groups: List<Group>,
+}
+
+pub fn Group.shares(self) -> Int { @holders.sum(holder => holder.shares) }
+
+pub fn Sample.holders(self) -> List<Holder> { @groups.flat_map(group => group.holders) }
+
+// The holder's landings, added up for each form that they landed.
+pub fn Holder.totals(self, forms: [Form]) -> List<Landing> {
+  forms.filter(form => @landings.any(landing => landing.form == form)).map(form => Landing {
+    form,
+    grams: @landings.filter(landing => landing.form == form).sum(landing => landing.grams),
+  })
+}
+
+// The sample in the program's own types.
+pub fn Sample.fishery(self) -> season.Fishery {
+  season.Fishery {
+    terms: season.Terms {
+      year: u16(@year),
+      allowable_catch: @allowable_catch,
+      reserve: @reserve,
+      carryover_percent: AnyPercent.units(@carryover),
+    },
+    groups: @groups.map(group => season.Group {
+      name: group.name,
+      cap_percent: AnyPercent.units(group.cap),
+      holders: group.holders.map(holder => season.Holder {
+        name: holder.name,
+        shares: AnyShares.units(holder.shares),
+        last: LastSeason { allocation: holder.allocation, owed: holder.owed },
+        landed: holder.totals(@forms).map(total => Landed {
+          form: total.form.name,
+          weight: AnyWeight.units(total.grams),
+          factor: AnyFactor.units(total.form.factor),
+        }),
+      }),
+    }),
+  }
+}
+
+// These are in order of name, which is neither the order of their bytes nor that of their numbers.
+const group_names: List<Text> = ["alder", "Birch", "G10", "g2", "oak", "Pine", "rowan", "Yew"]
+const holder_names: List<Text> = ["ann", "Bo", "h10", "H2"]
+
+// A number up to `most`, with 0, `most` and round numbers far likelier than chance would make them.
+fn amount(edit rng: Rng, most: Int, step: Int = 1) -> Int {
+  match rng.below(8) {
+    0 => 0
+    1 => most
+    2 | 3 => rng.between(0, most) / step * step
+    else => rng.between(0, most)
+  }
+}
+
+// Landings that come to about `kg` at most.
+pub fn draw_landings(edit rng: Rng, forms: [Form], kg: Int) -> List<Landing> {
+  var landings = List<Landing>()
+  for _ in 0..rng.below(5) {
+    form = forms[rng.below(forms.size)]
+    landings.push(Landing { form, grams: amount(edit rng, kg * 100, 500) })
+  }
+
+  landings
+}
+
+// Few and whole shares make ties.
+pub fn draw_shares(edit rng: Rng, is_whole: Bool) -> Int {
+  if is_whole { rng.below(4) * 100_000_000 } else { amount(edit rng, 500_000_000_000, 50_000_000) }
+}
+
+// Sets the caps so that each round puts just one more group over, since chance seldom gives more
+// than three rounds. The last group is left with the cap that it had.
+fn Sample.stagger_caps(edit self, edit rng: Rng) {
+  var order = List.filled_by(@groups.size, g => g)
+  rng.shuffle(edit order)
+  var kg_left = F64(@allowable_catch - @reserve)
+  var shares_left = F64(@groups.sum(group => group.shares()))
+  var rate_before = 0.0
+  for g in order[1..] {
+    shares = F64(@groups[g].shares())
+    if shares == 0.0 { continue }
+
+    cap = rate_before * shares / F64(@allowable_catch + 1)
+    @groups[g].cap = (cap * 1e6 + 2.0).to_int_clamped(0, 1_000_000)
+    rate_before = kg_left / shares_left
+    kg_left -= F64(@allowable_catch * @groups[g].cap / 1_000_000)
+    shares_left -= shares
+  }
+}
+
+pub fn draw(seed: u64) -> Sample {
+  var rng = random.new(seed)
+  scale = [10, 1000, 1_000_000, 1_000_000_000][rng.below(4)]
+  is_whole = rng.chance(0.4)
+  forms: List<Form> = [
+    Form { name: "filleted", factor: 10_000 + amount(edit rng, 30_000, 1000) },
+    Form { name: "Gutted", factor: 10_000 + amount(edit rng, 5000, 1000) },
+    Form { name: "whole", factor: 10_000 },
+  ]
+  var groups = List<Group>()
+  for g, name in group_names[..rng.between(1, group_names.size)] {
+    var holders = List<Holder>()
+    for given_name in holder_names[..rng.between(if g == 0 { 1 } else { 0 }, holder_names.size)] {
+      holders.push(Holder {
+        name: "{given_name} {9 - g}",
+        shares: draw_shares(edit rng, is_whole),
+        allocation: amount(edit rng, scale / 3),
+        owed: if rng.chance(0.4) { amount(edit rng, scale / 3) } else { 0 },
+        landings: draw_landings(edit rng, forms, scale / 2),
+      })
+    }
+
+    groups.push(Group { name, cap: amount(edit rng, 1_000_000, 50_000), holders })
+  }
+
+  // A season in which nobody holds shares is refused.
+  if groups.all(group => group.shares() == 0) { groups[0].holders[0].shares = 1 }
+
+  allowable_catch = amount(edit rng, scale)
+  var sample = Sample {
+    year: 2027,
+    allowable_catch,
+    reserve: amount(edit rng, if rng.chance(0.1) { allowable_catch } else { allowable_catch / 10 }),
+    carryover: amount(edit rng, 1_000_000, 50_000),
+    forms,
+    groups,
+  }
+
+  if rng.chance(0.3) { sample.stagger_caps(edit rng) }
+
+  sample
+}
+
+// Writes `units` with its point `places` digits from the right, and no needless zeros.
+pub fn decimal(units: Int, places: Int) -> Text {
+  one = 10.pow(places)
+  "{units / one}.{(units % one).zero_pad(places)}".without_trailing_zeros()
+}
+
+pub data File { name: Text, text: Text }
+
+fn file(name: Str, headings: Str, take rows: List<Text>, edit rng: Rng) -> File {
+  rng.shuffle(edit rows)
+  File { name, text: "{headings}\n{rows.map(row => "{row}\n").join("")}" }
+}
+
+// The rows are shuffled, a name is in another case wherever it's referred to, and a holder with no
+// past has no row in last_season.csv.
+pub fn Sample.files(self) -> List<File> {
+  var holders = List<Text>(), last_season = List<Text>(), landings = List<Text>()
+  for group in @groups {
+    for holder in group.holders {
+      holders.push("{holder.name},{group.name.upper_ascii()},{decimal(holder.shares, 8)}")
+      if holder.allocation > 0 or holder.owed > 0 or not holder.landings.is_empty() {
+        last_season.push(
+          "{@year - 1},{holder.name.upper_ascii()},{holder.allocation},{holder.owed}"
+        )
+      }
+
+      for landing in holder.landings {
+        form = landing.form.name.upper_ascii()
+        landings.push("{holder.name.lower_ascii()},{form},{decimal(landing.grams, 3)}")
+      }
+    }
+  }
+
+  terms = "{@year},{@allowable_catch},{@reserve},{decimal(@carryover, 4)}"
+  groups = @groups.map(group => "{group.name},{decimal(group.cap, 4)}")
+  factors = @forms.map(form => "{form.name},{decimal(form.factor, 4)}")
+  var rng = random.new(u64(@allowable_catch))
+  [
+    file("season.csv", "season,allowable_catch_kg,reserve_kg,carryover_percent", [terms], edit rng),
+    file("groups.csv", "group,cap_percent", groups, edit rng),
+    file("holders.csv", "holder,group,shares", holders, edit rng),
+    file("factors.csv", "form,factor", factors, edit rng),
+    file("last_season.csv", "season,holder,allocation_kg,owed_kg", last_season, edit rng),
+    file("landings.csv", "holder,form,weight_kg", landings, edit rng),
+  ]
+}
+
+// A plain `stet test` may give a generated test just a few inputs, so the seeds below this are
+// always tried.
+pub const fixed_seeds = 100
