@@ -1,35 +1,44 @@
 // Compares whole seasons with a slow model, which follows the spec's words: it takes the excess off
-// one group at a time and hands it on, in exact fractions. The statements of those seasons are
+// the groups that are over and hands it on, in exact fractions. The statements of those seasons are
 // then checked line by line.
 import ./balances
-import ./landings { AnyWeight, Landed, Weight }
-import ./season { Fishery, Group, Holder, Terms }
-import ./settlement { LastSeason }
+import ./landings { AnyWeight }
+import ./samples { Form, Group, Holder, Landing, Sample }
+import ./season { Fishery }
 import ./statement
 import ./summary
-import ./units { Percent, Shares }
 
-type Few = Int where 0 <= it <= 9
-type WholePercent = Int where 0 <= it <= 100
+// What the groups that weren't yet held had between them in one round.
+pub data Round { kg: Int, shares: Int }
 
-data SmallHolder { shares: Few, allocation: u8, owed: Few, gutted: u8, filleted: Few }
-data SmallGroup { cap_percent: WholePercent, holders: List<SmallHolder> } where holders.size <= 4
+pub data Account {
+  holder: Holder,
+  landed: Int,
+  overrun: Int,
+  unused: Int,
+  limit: Int,
+  carryover: Int,
+  base: Int,
+  deducted: Int,
+  final: Int,
+  owed: Int,
+}
 
-data SmallFishery {
-  pool: u16,
-  reserve: u8,
-  carryover_percent: WholePercent,
-  groups: List<SmallGroup>,
-} where groups.size <= 6
+// `held_in` counts the rounds from 1.
+pub data GroupOutcome { group: Group, cap: Int, kg: Int, held_in: Int?, accounts: List<Account> }
+
+pub data Outcome { reserve: Int, rounds: List<Round>, groups: List<GroupOutcome> }
+
+pub fn Outcome.accounts(self) -> List<Account> { @groups.flat_map(group => group.accounts) }
 
 // Rounds fractions that add up to a whole number, by giving each spare kilogram to whoever is then
 // furthest short.
-fn round_all(numerators: [Int], denominator: Int) -> List<Int> {
-  var kg = numerators.map(numerator => numerator / denominator)
-  while kg.sum() * denominator < numerators.sum() {
+fn round_all(numerators: [i128], denominator: i128) -> List<Int> {
+  var kg = numerators.map(numerator => Int(numerator / denominator))
+  while denominator * kg.sum() < numerators.sum() {
     var best = 0
     for i in 0..kg.size {
-      if numerators[i] - kg[i] * denominator > numerators[best] - kg[best] * denominator {
+      if numerators[i] - denominator * kg[i] > numerators[best] - denominator * kg[best] {
         best = i
       }
     }
@@ -40,78 +49,165 @@ fn round_all(numerators: [Int], denominator: Int) -> List<Int> {
   kg
 }
 
-fn group_kg(small: SmallFishery) -> List<Int> {
-  caps = small.groups.map(group => (Int(small.pool) + small.reserve) * group.cap_percent / 100)
-  var open_shares = small.groups.map(group => group.holders.sum(holder => Int(holder.shares)))
-  var amounts = List.filled(caps.size, 0), to_hand_on = Int(small.pool), denominator = 1
+fn gcd(a: i128, b: i128) -> i128 {
+  if b == 0 { a } else { gcd(b, a % b) }
+}
+
+// Returns the rounds, each group's kilograms, and the round in which it was held.
+fn hand_on(pool: Int, shares: [Int], caps: [Int]) -> (List<Round>, List<Int>, List<Int?>) {
+  var rounds = List<Round>(), open_shares = copy shares
+  var held_in: List<Int?> = List.filled(caps.size, none)
+  var amounts = List.filled(caps.size, i128(0)), excess = i128(pool), denominator = i128(1)
   while open_shares.sum() > 0 {
     for i in 0..amounts.size {
-      amounts[i] = amounts[i] * open_shares.sum() + to_hand_on * open_shares[i]
+      amounts[i] = amounts[i] * open_shares.sum() + excess * open_shares[i]
     }
 
     denominator *= open_shares.sum()
-    over = List.filled_by(caps.size, i => amounts[i] > caps[i] * denominator).find(true) else break
-    to_hand_on = amounts[over] - caps[over] * denominator
-    amounts[over] -= to_hand_on
-    open_shares[over] = 0
-  }
 
-  round_all(amounts, denominator)
-}
+    // This only keeps the fractions small enough to hold.
+    var common = denominator
+    for amount in amounts { common = gcd(common, amount) }
+    for edit amount in amounts { amount /= common }
+    denominator /= common
 
-// Returns each holder's base, final and carried-forward kilograms.
-fn modeled(small: SmallFishery) -> List<(Int, Int, Int)> {
-  var rows = List<(Int, Int, Int)>()
-  for g, kg in group_kg(small) {
-    holders = small.groups[g].holders
-    bases = round_all(
-      holders.map(holder => kg * holder.shares),
-      max(holders.sum(holder => Int(holder.shares)), 1),
-    )
-    for h, holder in holders {
-      landed = (Int(holder.gutted) * 125 + holder.filleted * 260 + 50) / 100
-      left = Int(holder.allocation) - holder.owed - landed
-      net = bases[h] + min(left, Int(holder.allocation) * small.carryover_percent / 100)
-      rows.push((bases[h], max(net, 0), max(-net, 0)))
+    open = List.filled_by(caps.size, i => if held_in[i] is none { amounts[i] } else { 0 })
+    rounds.push(Round { kg: Int(open.sum() / denominator), shares: open_shares.sum() })
+
+    excess = 0
+    for i, cap in caps {
+      if amounts[i] > denominator * cap {
+        excess += amounts[i] - denominator * cap
+        amounts[i] = denominator * cap
+        open_shares[i] = 0
+        held_in[i] = rounds.size
+      }
     }
+
+    if excess == 0 { break }
   }
 
-  rows
+  (rounds, round_all(amounts, denominator), held_in)
 }
+
+fn account(holder: Holder, base: Int, carryover_limit: Int) -> Account {
+  exact = holder.landings.sum(landing => landing.grams * landing.form.factor)
+  landed = (exact + 5_000_000) / 10_000_000
+  left = holder.allocation - holder.owed - landed
+  limit = holder.allocation * carryover_limit / 1_000_000
+  net = base + min(left, limit)
+  final = max(net, 0)
+  Account {
+    holder,
+    landed,
+    overrun: max(-left, 0),
+    unused: max(left, 0),
+    limit,
+    carryover: max(final - base, 0),
+    base,
+    deducted: max(base - final, 0),
+    final,
+    owed: max(-net, 0),
+  }
+}
+
+pub fn modeled(sample: Sample) -> Outcome {
+  caps = sample.groups.map(group => sample.allowable_catch * group.cap / 1_000_000)
+  shares = sample.groups.map(group => group.shares())
+  (rounds, kg, held_in) = hand_on(sample.allowable_catch - sample.reserve, shares, caps)
+  var groups = List<GroupOutcome>()
+  for g, group in sample.groups {
+    bases = round_all(group.holders.map(holder => i128(kg[g]) * holder.shares), max(shares[g], 1))
+    accounts =
+      List.filled_by(bases.size, h => account(group.holders[h], bases[h], sample.carryover))
+    groups.push(GroupOutcome { group, cap: caps[g], kg: kg[g], held_in: held_in[g], accounts })
+  }
+
+  Outcome { reserve: sample.allowable_catch - kg.sum(), rounds, groups }
+}
+
+// These shrink to a small example, as a seed can't, and may have no groups or no shares at all.
+type Few = Int where 0 <= it <= 9
+type WholePercent = Int where 0 <= it <= 100
+
+data SmallHolder { shares: Few, allocation: u8, owed: Few, gutted: u8, filleted: Few }
+data SmallGroup { cap_percent: WholePercent, holders: List<SmallHolder> } where holders.size <= 4
+
+pub data SmallFishery {
+  pool: u16,
+  reserve: u8,
+  carryover_percent: WholePercent,
+  groups: List<SmallGroup>,
+} where groups.size <= 6
+
+const filleted = Form { name: "filleted", factor: 26_000 }
+const gutted = Form { name: "gutted", factor: 12_500 }
 
 fn SmallHolder.holder(self) -> Holder {
   Holder {
     name: "any",
-    shares: Shares(@shares),
-    last: LastSeason { allocation: @allocation, owed: @owed },
-    landed: [
-      Landed { form: "gutted", weight: Weight(@gutted), factor: 1.25 },
-      Landed { form: "filleted", weight: Weight(@filleted), factor: 2.6 },
+    shares: @shares * 100_000_000,
+    allocation: @allocation,
+    owed: @owed,
+    landings: [
+      Landing { form: gutted, grams: Int(@gutted) * 1000 },
+      Landing { form: filleted, grams: @filleted * 1000 },
     ],
   }
 }
 
-fn SmallFishery.fishery(self) -> Fishery {
-  Fishery {
-    terms: Terms {
-      year: 2027,
-      allowable_catch: Int(@pool) + @reserve,
-      reserve: @reserve,
-      carryover_percent: Percent(@carryover_percent),
-    },
+pub fn SmallFishery.sample(self) -> Sample {
+  Sample {
+    year: 2027,
+    allowable_catch: Int(@pool) + @reserve,
+    reserve: @reserve,
+    carryover: @carryover_percent * 10_000,
+    forms: [filleted, gutted],
     groups: @groups.map(group => Group {
       name: "any",
-      cap_percent: Percent(group.cap_percent),
+      cap: group.cap_percent * 10_000,
       holders: group.holders.map(holder => holder.holder()),
     }),
   }
 }
 
-test "every holder gets what the model gives" (small: SmallFishery) {
-  holders = small.fishery().open().groups.flat_map(group => group.holders)
+fn expect_as_modeled(sample: Sample) {
+  holders = sample.fishery().open().groups.flat_map(group => group.holders)
   expect holders.map(
     each => (Int(each.base), Int(each.settlement.final), Int(each.settlement.carried_forward))
-  ) == modeled(small)
+  ) == modeled(sample).accounts().map(each => (each.base, each.final, each.owed))
+}
+
+test "every holder gets what the model gives" (small: SmallFishery) {
+  expect_as_modeled(small.sample())
+}
+
+test "so they do with fractions, large amounts and many rounds" (seed: u64) {
+  expect_as_modeled(samples.draw(seed))
+}
+
+test "the fixed samples reach the rare cases" {
+  drawn = List.filled_by(samples.fixed_seeds, seed => samples.draw(u64(seed)))
+  outcomes = drawn.map(sample => modeled(sample))
+  groups = outcomes.flat_map(outcome => outcome.groups)
+  accounts = outcomes.flat_map(outcome => outcome.accounts())
+  expect groups.any(group => (group.held_in else 0) >= 6)
+  expect outcomes.any(
+    outcome => outcome.rounds.size >= 5
+      and outcome.groups.any(group => group.held_in is none and group.kg > 0)
+  )
+  expect drawn.any(sample => modeled(sample).reserve > sample.reserve)
+  expect groups.any(group => group.accounts.is_empty())
+  expect groups.any(
+    group => group.group.shares() == 0 and group.accounts.any(each => each.owed > 0)
+  )
+  expect accounts.any(each => each.holder.shares == 0 and each.carryover > 0)
+  expect accounts.any(each => each.deducted > 0 and each.owed > 0)
+  expect accounts.any(each => each.deducted > 0 and each.final > 0)
+  expect accounts.any(each => 0 < each.carryover < each.unused)
+  expect accounts.any(each => 0 < each.carryover < each.limit)
+  expect accounts.any(each => each.landed > 0 and each.overrun == 0 and each.unused == 0)
+  expect accounts.any(each => each.overrun == 1) and accounts.any(each => each.unused == 1)
 }
 
 // Reads a figure such as "1,234.5" or "0.333..." in thousandths.
@@ -176,12 +272,12 @@ fn audit(text: Str) -> Map<Text, Int> {
 }
 
 test "every statement's sums are right, and lead to what the model gives" (small: SmallFishery) {
-  fishery = small.fishery()
+  fishery = small.sample().fishery()
   opening = fishery.open()
-  expected = modeled(small)
+  expected = modeled(small.sample()).accounts()
   for i, entry in fishery.entries(opening) {
     figures = audit(statement.statement(entry, fishery.terms, opening))
-    (_, final, owed) = expected[i]
+    (final, owed) = (expected[i].final, expected[i].owed)
     last_sum = figures.get("Base plus carryover") else figures.get("Base less the deduction")
     expect figures.get("Final allocation") == final * 1000 and last_sum == final * 1000
     expect figures.get("Overrun still owed") == owed * 1000

@@ -97,7 +97,7 @@ pub fn draw_shares(edit rng: Rng, is_whole: Bool) -> Int {
 }
 
 // Sets the caps so that each round puts just one more group over, since chance seldom gives more
-// than three rounds. The last group is left with the cap that it had.
+// than three rounds. One group is left with the cap that it had.
 fn Sample.stagger_caps(edit self, edit rng: Rng) {
   var order = List.filled_by(@groups.size, g => g)
   rng.shuffle(edit order)
@@ -207,5 +207,5 @@ pub fn Sample.files(self) -> List<File> {
 }
 
 // A plain `stet test` may give a generated test just a few inputs, so the seeds below this are
-// always tried.
+// always tried. model.tests checks that they reach the rare cases.
 pub const fixed_seeds = 100
