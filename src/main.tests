@@ -1,5 +1,9 @@
-// These tests run the real main on a simulated machine, which has the example in the folder cod.
+// These tests run the real main on a simulated machine. Its folder cod starts with the example, and
+// the tests of generated samples write over that.
+import random
 import server/scenarios { CommandResult, read_file, run_command, start_command, write_file }
+import ./model { modeled }
+import ./samples { Sample }
 
 const example = embed "../example/"
 const expected_summary: Str = embed "../test/expected/summary.txt"
@@ -178,5 +182,94 @@ test "every holder gets a page, which names nobody else" with scenarios {
         .join(" ")
       == names.join(" ")
     expect pages.contains("= 433,876.335 kg\n     Over the cap, so held at it: 300,000 kg\n\n")
+  })
+}
+
+fn write_sheets(sample: Sample) {
+  for file in sample.files() { write_file("cod/{file.name}", file.text) }
+}
+
+// Runs a command that has to succeed.
+fn printed(command: Str) -> Text {
+  ran = run_command(command)
+  expect ran.exit_code == 0 and ran.stderr == ""
+  ran.stdout
+}
+
+// Runs four seasons, as the office would: each one's printed balances are the next one's
+// last_season.csv. The samples go on from the model's figures, and not from those balances.
+fn run_seasons(take sample: Sample, seed: u64, check: fn(Sample, Text)) {
+  var rng = random.new(seed)
+  write_sheets(sample)
+  for _ in 0..4 {
+    sheet = printed("balances cod")
+    check(sample, sheet)
+
+    outcome = modeled(sample)
+    for g, edit group in sample.groups {
+      for h, edit holder in group.holders {
+        holder.allocation = outcome.groups[g].accounts[h].final
+        holder.owed = outcome.groups[g].accounts[h].owed
+      }
+    }
+
+    sample.move_on(edit rng)
+    write_sheets(sample)
+    write_file("cod/last_season.csv", sheet)
+  }
+}
+
+fn expect_modeled_balances(seed: u64) {
+  run_seasons(samples.draw(seed), seed, (sample, sheet) => {
+    rows = modeled(sample).accounts().map(each => {
+      amounts = [each.base, each.carryover, each.deducted, each.final, each.owed]
+      "{sample.year},{each.holder.name},{amounts.map(kg => "{kg}").join(",")}\n"
+    })
+
+    expect sheet
+      == "season,holder,base_kg,carryover_kg,deducted_kg,allocation_kg,owed_kg\n{rows.join("")}"
+  })
+}
+
+test "the balances are the model's, season after season" with scenarios {
+  with_example(() => expect_modeled_balances(u64(each(0..samples.fixed_seeds))))
+}
+
+test "so are any sample's balances" (seed: u64) with scenarios {
+  with_example(() => expect_modeled_balances(seed))
+}
+
+// This keeps its own books, and takes nothing from the model. With a carryover of 100% nothing
+// lapses, so a holder's allocation less their debt is all that they were ever issued, less all that
+// they ever landed.
+test "over the years, no kilogram is written off or charged twice" (seed: u64) with scenarios {
+  with_example(() => {
+    first = Sample { ..samples.draw(seed), carryover: 1_000_000 }
+    var books = Map.of(first.holders(), holder => (holder.name, holder.allocation - holder.owed))
+    run_seasons(first, seed, (sample, sheet) => {
+      rows = sheet.lines()[1..].map(line => line.split(',').list())
+      expect rows.size == books.size
+      for holder in sample.holders() {
+        row = rows.first_where(cells => cells[1] == holder.name) else panic("they have a row")
+        [base, _, _, allocation, owed] =
+          row[2..].filter_map(cell => cell.to_int()) else panic("those are five numbers")
+        landed = holder.landings.sum(landing => landing.grams * landing.form.factor)
+        edit left = books.get(holder.name) else panic("nobody joins")
+        left += base - (landed + 5_000_000) / 10_000_000
+        expect allocation - owed == left and min(allocation, owed) == 0
+      }
+    })
+  })
+}
+
+test "a holder who has left keeps their debt, even in a group with no shares" with scenarios {
+  with_example(() => {
+    add_row("cod/groups.csv", "Zephyr,10")
+    add_row("cod/holders.csv", "Kit,{each("Dunn", "Zephyr")},0")
+    add_row("cod/last_season.csv", "2026,Kit,100,7")
+    add_row("cod/landings.csv", "2026-11-01,Kit,whole,150")
+    expect printed("balances cod").contains("\n2027,Kit,0,0,0,0,57\n")
+    roll_over(2028)
+    expect printed("balances cod").contains("\n2028,Kit,0,0,0,0,57\n")
   })
 }

@@ -81,7 +81,7 @@ fn amount(edit rng: Rng, most: Int, step: Int = 1) -> Int {
 }
 
 // Landings that come to about `kg` at most.
-pub fn draw_landings(edit rng: Rng, forms: [Form], kg: Int) -> List<Landing> {
+fn draw_landings(edit rng: Rng, forms: [Form], kg: Int) -> List<Landing> {
   var landings = List<Landing>()
   for _ in 0..rng.below(5) {
     form = forms[rng.below(forms.size)]
@@ -92,7 +92,7 @@ pub fn draw_landings(edit rng: Rng, forms: [Form], kg: Int) -> List<Landing> {
 }
 
 // Few and whole shares make ties.
-pub fn draw_shares(edit rng: Rng, is_whole: Bool) -> Int {
+fn draw_shares(edit rng: Rng, is_whole: Bool) -> Int {
   if is_whole { rng.below(4) * 100_000_000 } else { amount(edit rng, 500_000_000_000, 50_000_000) }
 }
 
@@ -114,6 +114,11 @@ fn Sample.stagger_caps(edit self, edit rng: Rng) {
     kg_left -= F64(@allowable_catch * @groups[g].cap / 1_000_000)
     shares_left -= shares
   }
+}
+
+// A season in which nobody holds shares is refused.
+fn Sample.keep_a_share(edit self) {
+  if @groups.all(group => group.shares() == 0) { @groups[0].holders[0].shares = 1 }
 }
 
 pub fn draw(seed: u64) -> Sample {
@@ -141,9 +146,6 @@ pub fn draw(seed: u64) -> Sample {
     groups.push(Group { name, cap: amount(edit rng, 1_000_000, 50_000), holders })
   }
 
-  // A season in which nobody holds shares is refused.
-  if groups.all(group => group.shares() == 0) { groups[0].holders[0].shares = 1 }
-
   allowable_catch = amount(edit rng, scale)
   var sample = Sample {
     year: 2027,
@@ -154,9 +156,29 @@ pub fn draw(seed: u64) -> Sample {
     groups,
   }
 
+  sample.keep_a_share()
   if rng.chance(0.3) { sample.stagger_caps(edit rng) }
 
   sample
+}
+
+// Moves on a year, in which some holders leave, some trade shares, and all of them fish. The caller
+// sets what each was allocated and owed.
+pub fn Sample.move_on(edit self, edit rng: Rng) {
+  @year += 1
+  for edit group in @groups {
+    for edit holder in group.holders {
+      match rng.below(4) {
+        0 => holder.shares = 0
+        1 => holder.shares = draw_shares(edit rng, is_whole: rng.chance(0.5))
+        else => {}
+      }
+
+      holder.landings = draw_landings(edit rng, @forms, @allowable_catch / 4 + 5)
+    }
+  }
+
+  @keep_a_share()
 }
 
 // Writes `units` with its point `places` digits from the right, and no needless zeros.
