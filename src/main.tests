@@ -273,3 +273,69 @@ test "a holder who has left keeps their debt, even in a group with no shares" wi
     expect printed("balances cod").contains("\n2028,Kit,0,0,0,0,57\n")
   })
 }
+
+// The summary's lines, with | for each gap between two columns.
+fn summary_rows() -> List<Text> {
+  printed("summary cod")
+    .lines()
+    .map(
+      line => line.split_text("  ")
+        .list()
+        .map(cell => cell.trim())
+        .filter(cell => cell != "")
+        .join("|")
+    )
+}
+
+fn row(label: Str, amounts: [Int]) -> Text {
+  "{label}|{amounts.map(kg => kg.with_commas()).join("|")}"
+}
+
+fn columns(accounts: [model.Account]) -> List<Int> {
+  [
+    accounts.sum(each => each.base),
+    accounts.sum(each => each.carryover),
+    accounts.sum(each => each.deducted),
+    accounts.sum(each => each.final),
+    accounts.sum(each => each.owed),
+  ]
+}
+
+fn expect_modeled_summary(sample: Sample) {
+  outcome = modeled(sample)
+  var rows: List<Text> = [
+    "Season {sample.year}, in kilograms of whole fish",
+    "",
+    row("Base allocations", [sample.allowable_catch - outcome.reserve]),
+    row("Reserve set aside", [sample.reserve]),
+  ]
+  if outcome.reserve != sample.reserve {
+    rows.push(row("Reserve that no group could take", [outcome.reserve - sample.reserve]))
+  }
+
+  rows += [row("Allowable catch", [sample.allowable_catch]), "", "Group|Cap|Base"]
+  for each in outcome.groups {
+    note = if each.held_in is some(round) { "|held at its cap in round {round}" } else { "" }
+    rows.push(row(each.group.name, [each.cap, each.kg]) + note)
+  }
+
+  rows += ["", "Holder|Group|Base|Carryover|Deducted|Final|Still owed"]
+  for each in outcome.groups {
+    for account in each.accounts {
+      rows.push(row("{account.holder.name}|{each.group.name}", columns([account])))
+    }
+  }
+
+  rows.push(row("Total", columns(outcome.accounts())))
+
+  write_sheets(sample)
+  expect summary_rows() == rows
+}
+
+test "every figure in the summary is the model's" with scenarios {
+  with_example(() => expect_modeled_summary(samples.draw(u64(each(0..samples.fixed_seeds)))))
+}
+
+test "so is every figure in any sample's summary" (seed: u64) with scenarios {
+  with_example(() => expect_modeled_summary(samples.draw(seed)))
+}
