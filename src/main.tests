@@ -2,6 +2,7 @@
 // the tests of generated samples write over that.
 import random
 import server/scenarios { CommandResult, read_file, run_command, start_command, write_file }
+import ./audit
 import ./model { modeled }
 import ./samples { Sample }
 
@@ -338,4 +339,18 @@ test "every figure in the summary is the model's" with scenarios {
 
 test "so is every figure in any sample's summary" (seed: u64) with scenarios {
   with_example(() => expect_modeled_summary(samples.draw(seed)))
+}
+
+fn expect_audited_statements(sample: Sample) {
+  write_sheets(sample)
+  audit.audit_all(printed("statements cod").split('\u{c}').map(page => "{page}"), sample)
+}
+
+test "every statement has every step, and each figure comes from the files or an earlier line"
+    with scenarios {
+  with_example(() => expect_audited_statements(samples.draw(u64(each(0..samples.fixed_seeds)))))
+}
+
+test "any sample's statements pass that audit" (seed: u64) with scenarios {
+  with_example(() => expect_audited_statements(samples.draw(seed)))
 }

@@ -1,8 +1,6 @@
 // Compares whole seasons with a slow model, which follows the spec's words: it takes the excess off
-// the groups that are over and hands it on, in exact fractions. The statements of those seasons are
-// then checked line by line.
+// the groups that are over and hands it on, in exact fractions.
 import ./balances
-import ./landings { AnyWeight }
 import ./samples { Form, Group, Holder, Landing, Sample }
 import ./season { Fishery }
 import ./statement
@@ -208,80 +206,6 @@ test "the fixed samples reach the rare cases" {
   expect accounts.any(each => 0 < each.carryover < each.limit)
   expect accounts.any(each => each.landed > 0 and each.overrun == 0 and each.unused == 0)
   expect accounts.any(each => each.overrun == 1) and accounts.any(each => each.unused == 1)
-}
-
-// Reads a figure such as "1,234.5" or "0.333..." in thousandths.
-fn thousandths(figure: Str) -> Int {
-  (AnyWeight.read(figure.replace(",", "").trim_suffix("...").trim_suffix("%"))
-    else panic("that's a figure")).units
-}
-
-// Works out a sum such as "7 x 2 / 3" from left to right, as a fraction of thousandths.
-fn work_out(sum: Str) -> (i128, i128) {
-  words = sum.words().list()
-  var top = i128(thousandths(words[0])), bottom = i128(1)
-  for at in 1..words.size by 2 {
-    operand = thousandths(words[at + 1])
-    match words[at] {
-      "+" => top += operand * bottom
-      "-" => top -= operand * bottom
-      "x" => {
-        top *= operand
-        bottom *= if words[at + 1].ends_with("%") { 100_000 } else { 1000 }
-      }
-      "/" => {
-        top *= 1000
-        bottom *= operand
-      }
-      else => panic("that's an operator")
-    }
-  }
-
-  (top, bottom)
-}
-
-// Redoes a statement's sums as a holder would, and returns each label's last figure in thousandths.
-fn audit(text: Str) -> Map<Text, Int> {
-  var figures = Map<Text, Int>(), above = 0, is_above_cut = false
-  for line in text.lines() {
-    (label, some(rest)) = line.trim().cut_text(": ") else continue
-    if label is "Holder" | "Ownership group" | "Your group's shares" { continue }
-
-    (sum, answer) = rest.trim_suffix(" kg").cut_text(" = ")
-    figure = answer else sum
-    (value, is_cut) = (thousandths(figure), figure.ends_with("..."))
-    (top, bottom) = work_out(sum)
-    expect top / bottom == value and (top % bottom != 0) == is_cut
-
-    is_above_whole = above % 1000 == 0 and not is_above_cut
-    if label == "No rounding needed" { expect is_above_whole and value == above }
-    if label.starts_with("Rounded down") {
-      expect not is_above_whole and value == above / 1000 * 1000
-    }
-
-    if label.starts_with("Rounded up") {
-      expect not is_above_whole and value == above / 1000 * 1000 + 1000
-    }
-
-    figures[label] = value
-    above = value
-    is_above_cut = is_cut
-  }
-
-  figures
-}
-
-test "every statement's sums are right, and lead to what the model gives" (small: SmallFishery) {
-  fishery = small.sample().fishery()
-  opening = fishery.open()
-  expected = modeled(small.sample()).accounts()
-  for i, entry in fishery.entries(opening) {
-    figures = audit(statement.statement(entry, fishery.terms, opening))
-    (final, owed) = (expected[i].final, expected[i].owed)
-    last_sum = figures.get("Base plus carryover") else figures.get("Base less the deduction")
-    expect figures.get("Final allocation") == final * 1000 and last_sum == final * 1000
-    expect figures.get("Overrun still owed") == owed * 1000
-  }
 }
 
 test "no fishery makes a report panic" (fishery: Fishery) {
