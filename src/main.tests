@@ -1,7 +1,9 @@
 // These tests run the real main on a simulated machine. Its folder cod starts with the example, and
 // the tests of generated samples write over that.
 import random
-import server/scenarios { CommandResult, read_file, run_command, start_command, write_file }
+import server/scenarios {
+  CommandResult, main_host, read_file, run_command, start_command, write_file,
+}
 import ./audit
 import ./model { modeled }
 import ./samples { Sample }
@@ -66,7 +68,7 @@ test "the order of the rows doesn't decide a tie" with scenarios {
 test "a mistake in the files stops the run before anything is printed" with scenarios {
   with_example(() => {
     add_row("cod/landings.csv", "2026-11-01,Ida Dunn,smoked,5")
-    expect run_command("summary cod")
+    expect run_command("{each("summary", "balances", "statements")} cod")
       == refusal(1, `landings.csv, line 12: form "smoked" isn't in factors.csv`)
   })
 }
@@ -76,6 +78,27 @@ test "an amount that's too large stops the run" with scenarios {
     add_row("cod/landings.csv", "2026-11-01,Ida Dunn,filleted,900000000000")
     expect run_command("summary cod")
       == refusal(1, `the kilograms of holder "Ida Dunn" are too large to add up`)
+  })
+}
+
+test "a sheet that's missing or empty isn't taken for one with no rows" with scenarios {
+  name = example[each(0..6)].0
+  with_example(() => {
+    main_host().edit_disk(disk => { _ = disk.files.swap_remove("cod/{name}") })
+    expect run_command("balances cod") == refusal(2, "cod/{name}: no such file or folder")
+    write_file("cod/{name}", "")
+    ran = run_command("balances cod")
+    expect ran.exit_code == 1 and ran.stdout == "" and ran.stderr.starts_with("quota: {name}: ")
+  })
+}
+
+test "too many shares stop the run" with scenarios {
+  with_example(() => {
+    add_row(
+      "cod/holders.csv",
+      "Kit,Dunn,90000000000\nLou,{each("Dunn", "Skerry Family")},90000000000",
+    )
+    expect run_command("summary cod") == refusal(1, "the shares are too large to add up")
   })
 }
 

@@ -115,11 +115,14 @@ test "somebody has to hold shares" {
   expect Records { ..records(), holders }.refusal() == "holders.csv: nobody holds any shares"
 }
 
-fn expect_read_back(sample: Sample) {
-  sheets = sample.files().map(file => Sheet { file: file.name, text: file.text })
+fn records_of(files: [samples.File]) -> Records {
+  sheets = files.map(file => Sheet { file: file.name, text: file.text })
   [season, groups, holders, factors, last_season, landings] = sheets else panic("there are six")
-  expect Records { season, groups, holders, factors, last_season, landings }.fishery()
-    == sample.fishery()
+  Records { season, groups, holders, factors, last_season, landings }
+}
+
+fn expect_read_back(sample: Sample) {
+  expect records_of(sample.files()).fishery() == sample.fishery()
 }
 
 test "every holder and every figure in the sheets reaches the fishery" {
@@ -127,3 +130,71 @@ test "every holder and every figure in the sheets reaches the fishery" {
 }
 
 test "any sample's sheets are read back" (seed: u64) { expect_read_back(samples.draw(seed)) }
+
+// For each column of each sheet, what mustn't be accepted there. A blank is tried in all of them.
+table mistakes(column: Str) -> List<Text> {
+  "season"                             => ["2026.5", "-2026", "+2026", "67562"]
+  "holder" or "group" or "form"        => ["a\tb", "a\u{202e}b"]
+  "shares"                             => ["-1", "+1", "1e2", "0.000000001", "92233720369"]
+  "cap_percent" or "carryover_percent" => ["-1", "1e1", "10%", "100.0001", "0.00001"]
+  "factor"                             => ["0", "0.9999", "1e0", "1.00001", "1.1.1"]
+  "weight_kg"                          => ["-1", "1e2", "0.0001", "5kg", `"1,000"`]
+  else                                 => ["-1", "1e2", "0.5", "n/a", `"1,000"`, "9223372036854775808"]
+}
+
+test "a mistake in any cell of any sheet is refused, with its file, line and column" {
+  files = samples.draw(u64(each(0..10))).files()
+  for f, file in files {
+    rows = file.text.lines().map(line => line.split(',').map(cell => "{cell}"))
+    for r in 1..rows.size {
+      for c, column in rows[0] {
+        for mistake in mistakes(column) + [""] {
+          var damaged = copy rows
+          damaged[r][c] = mistake
+          var changed = copy files
+          changed[f].text = damaged.map(row => row.join(",")).join("\n")
+          expect records_of(changed).refusal().starts_with("{file.name}, line {r + 1}: {column} ")
+        }
+      }
+    }
+  }
+}
+
+test "every column of every sheet is needed" {
+  files = samples.draw(0).files()
+  for f, file in files {
+    (headings, rows) = file.text.cut('\n')
+    for column in headings.split(',') {
+      var changed = copy files
+      renamed = headings.split(',').map(name => if name == column { "other" } else { name })
+      changed[f].text = "{renamed.join(",")}\n{rows else ""}"
+      expect records_of(changed).refusal() == "{file.name}: there's no {column} column"
+    }
+  }
+}
+
+test "balances are refused if any row is from an earlier or a later season" {
+  year = each(2025, 2027, 2028)
+  expect records(holders: "Cy,South,1", last: "{year},Cy,0,50").refusal()
+    == "last_season.csv, line 3: season {year} isn't the one before 2027"
+}
+
+test "a row that has only some of its cells isn't skipped as blank" {
+  expect records(landed: ",gutted,5").refusal() == "landings.csv, line 3: holder is blank"
+  expect records(last: ",,,50").refusal()
+    == `last_season.csv, line 3: season must be a year, but is ""`
+}
+
+test "a leaver's row in last_season.csv is checked like any other" {
+  expect records(holders: "Cy,South,0", last: "2026,Cy,0,0\n2026,Cy,0,50").refusal()
+    == `last_season.csv, line 4: holder "Cy" is listed twice`
+}
+
+test "two equal rows are two landings" {
+  expect records(landed: "Bo,gutted,10.5").fishery().groups[0].holders[0].landed[0].weight == 21
+}
+
+test "names match beyond ASCII, whatever their case or how an accent was typed" {
+  expect records(groups: "Þórshöfn,5\n\u{a0}ÞÓRSHO\u{308}FN,5").refusal()
+    == "groups.csv, line 4: group \"ÞÓRSHO\u{308}FN\" is listed twice"
+}
