@@ -197,6 +197,17 @@ test "statements for an overrun that's carried forward, and for a limited carryo
   })
 }
 
+test "a holder's own statement never comes with that of someone whose name is like theirs"
+    with scenarios {
+  with_example(() => {
+    add_row("cod/holders.csv", "Ida Dunn Ltd,Dunn,0\nIda,Dunn,0")
+    expect run_command(`statements cod --holder "Ida Dunn"`)
+      == CommandResult { stdout: expected_ida }
+    expect run_command("statements cod --holder Jon")
+      == refusal(2, `holder "Jon" isn't in holders.csv`)
+  })
+}
+
 test "every holder gets a page, which names nobody else" with scenarios {
   with_example(() => {
     names = ["Ida", "Jon", "Cormorant", "Eider", "Aurora", "Boreal", "Fulmar", "Gannet"]
