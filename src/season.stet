@@ -134,10 +134,7 @@ fn Fishery.has_too_many_shares(self) -> Bool {
   for g, group in @groups {
     invariant total == @groups[..g].sum(each => shares_of(each))
 
-    spec before = total
-    for h, holder in group.holders {
-      invariant total == before + group.holders[..h].sum(each => each.shares.units)
-
+    for holder in group.holders {
       total = total.checked_add(holder.shares.units) else return true
     }
   }
@@ -239,17 +236,16 @@ pub data Entry {
 
 spec fn holder_count(groups: [Group]) -> Int { groups.sum(group => group.holders.size) }
 
-// From `start` on, `entries` has the group's first `count` holders, each beside their allocation.
+// From `start` on, `entries` has the group's holders, each beside their allocation.
 spec fn lists_holders(
   entries: [Entry],
   start: Int,
-  count: Int,
   group: Group,
   allocated: GroupAllocation,
 ) -> Bool {
+  count = group.holders.size
   0 <= start
     and start + count <= entries.size
-    and count <= group.holders.size
     and count <= allocated.holders.size
     and every at in start..start + count {
       entries[at].holder == group.holders[at - start]
@@ -264,28 +260,18 @@ pub fn Fishery.entries(self, opening: Opening) -> List<Entry> {
   // Every holder is listed once, in order, with their own group and allocation.
   claim result.size == holder_count(@groups)
   claim opening.groups.size >= @groups.size and every g, group in @groups {
-    lists_holders(result, holder_count(@groups[..g]), group.holders.size, group, opening.groups[g])
+    lists_holders(result, holder_count(@groups[..g]), group, opening.groups[g])
   }
 
   var entries = List<Entry>()
   for g, group in @groups {
     invariant entries.size == holder_count(@groups[..g]) and g <= opening.groups.size
     invariant every done in 0..g {
-      lists_holders(
-        entries,
-        holder_count(@groups[..done]),
-        @groups[done].holders.size,
-        @groups[done],
-        opening.groups[done],
-      )
+      lists_holders(entries, holder_count(@groups[..done]), @groups[done], opening.groups[done])
     }
 
     group_allocation = opening.groups[g]
-    spec before = entries
     for h, holder in group.holders {
-      invariant entries.size == before.size + h and entries[..before.size] == before
-      invariant lists_holders(entries, before.size, h, group, group_allocation)
-
       entries.push(Entry {
         holder,
         allocation: group_allocation.holders[h],
