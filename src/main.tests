@@ -175,6 +175,18 @@ test "an overrun follows its holder from season to season until it's repaid" wit
   })
 }
 
+test "a debt isn't written off when its row is lost from the balances" with scenarios {
+  with_example(() => {
+    rows = printed("balances cod").lines().map(line => "{line}\n")
+    roll_over(2028)
+    write_file("cod/last_season.csv", rows.filter(line => not line.contains("Ida Dunn")).join(""))
+    expect run_command("balances cod") == refusal(
+      1,
+      "last_season.csv, line 2: total_owed_kg is 1474, but owed_kg adds up to 0, so a row is missing or has changed",
+    )
+  })
+}
+
 test "an awkward name is read back from the balances, and can't run as a formula" with scenarios {
   name = each("=1+1", "'=1", "''=1", "007", "'007", "''007", "'t Hoen", "-x", "Þór", `"A, ""B"""`)
   with_example(() => {
