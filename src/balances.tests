@@ -1,4 +1,5 @@
 import ./records { Records }
+import ./samples { records_of }
 import ./sheet { Sheet }
 
 // A season in which `name` has left the fishery. Without `last_season`, they owe 57 kg.
@@ -45,3 +46,55 @@ test "a debt follows every short name that's made of the signs which a spreadshe
 }
 
 test "a debt follows any name" (name: Text) { expect keeps_debt_or_is_refused(name) }
+
+// The season after a sample's, with the balances that were printed. Nobody has fished, so no
+// landing can give away that a row is missing.
+fn idle_season_after(seed: u64) -> Records {
+  var sample = samples.draw(seed)
+  fishery = sample.fishery()
+  sample.year += 1
+  Records {
+    ..records_of(sample.files()),
+    last_season: Sheet { file: "last_season.csv", text: balances(fishery, fishery.open()) },
+    landings: Sheet { file: "landings.csv", text: "holder,form,weight_kg" },
+  }
+}
+
+// Every way to lose one run of rows, or one digit, or all that follows some byte after the
+// headings.
+fn losses(sheet: Str) -> List<Text> {
+  lines = sheet.lines()
+  var damaged = List<Text>()
+  for from in 1..lines.size {
+    for to in from + 1..=lines.size {
+      damaged.push("{lines[..from].join("\n")}\n{lines[to..].join("\n")}")
+    }
+  }
+
+  for at in lines[0].size..sheet.size {
+    damaged.push(sheet[..at])
+    if sheet[at].is_digit() { damaged.push("{sheet[..at]}{sheet[at + 1..]}") }
+  }
+
+  damaged
+}
+
+fn expect_losses_noticed(seed: u64) {
+  var next = idle_season_after(seed)
+  intact = next.fishery()
+  for damaged in losses(next.last_season.text) {
+    next.last_season.text = damaged
+    fishery = next.fishery() catch problem {
+      expect problem.file == "last_season.csv"
+      continue
+    }
+
+    expect fishery == intact
+  }
+}
+
+test "balances that have lost anything are refused, unless every holder's figures survived" {
+  expect_losses_noticed(u64(each(0..10)))
+}
+
+test "so are any sample's" (seed: u64) { expect_losses_noticed(seed) }

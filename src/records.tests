@@ -1,4 +1,4 @@
-import ./samples { Sample }
+import ./samples { Sample, records_of }
 
 // A valid set of records, with any rows added to its sheets.
 fn records(
@@ -113,12 +113,6 @@ test "numbers are checked as they come in" {
 test "somebody has to hold shares" {
   holders = Sheet { file: "holders.csv", text: "holder,group,shares\nBo,South,0" }
   expect Records { ..records(), holders }.refusal() == "holders.csv: nobody holds any shares"
-}
-
-fn records_of(files: [samples.File]) -> Records {
-  sheets = files.map(file => Sheet { file: file.name, text: file.text })
-  [season, groups, holders, factors, last_season, landings] = sheets else panic("there are six")
-  Records { season, groups, holders, factors, last_season, landings }
 }
 
 fn expect_read_back(sample: Sample) {

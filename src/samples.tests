@@ -2,8 +2,10 @@
 // integers, so that a model can work on it with none of the program's arithmetic.
 import random { Rng }
 import ./landings { AnyFactor, AnyWeight, Landed }
+import ./records { Records }
 import ./season
 import ./settlement { LastSeason }
+import ./sheet { Sheet }
 import ./units { AnyPercent, AnyShares }
 
 // `factor` is in ten-thousandths.
@@ -226,6 +228,12 @@ pub fn Sample.files(self) -> List<File> {
     file("last_season.csv", "season,holder,allocation_kg,owed_kg", last_season, edit rng),
     file("landings.csv", "holder,form,weight_kg", landings, edit rng),
   ]
+}
+
+pub fn records_of(files: [File]) -> Records {
+  sheets = files.map(file => Sheet { file: file.name, text: file.text })
+  [season, groups, holders, factors, last_season, landings] = sheets else panic("there are six")
+  Records { season, groups, holders, factors, last_season, landings }
 }
 
 // A plain `stet test` may give a generated test just a few inputs, so the seeds below this are
