@@ -40,6 +40,7 @@
 - The run stops at the first mistake, names its file and line, and prints nothing else.
 - last_season.csv has to be for the year before the season. Landings aren't checked by date, and two
   equal rows are two landings.
+- A last_season.csv with a column of totals needs at least one row. A total is digits alone.
 - A holder with landings needs a row in last_season.csv, even if their allocation was 0.
 - Every form that's landed needs a factor, including whole fish.
 - A season in which nobody holds shares is refused. A group may have no holders.

@@ -2,12 +2,18 @@
 import csv
 import ./season { Fishery, Opening }
 
+// Every row has the sheet's totals, so that whichever rows survive show that others were lost.
 pub fn balances(fishery: Fishery, opening: Opening) -> Text {
+  entries = fishery.entries(opening)
+  total_allocation = entries.sum(entry => i128(entry.allocation.settlement.final))
+  total_owed = entries.sum(entry => i128(entry.allocation.settlement.carried_forward))
+
   var sheet = csv.Writer.for_people(',', line_ending: :lf)
   sheet.write_row([
     "season", "holder", "base_kg", "carryover_kg", "deducted_kg", "allocation_kg", "owed_kg",
+    "total_allocation_kg", "total_owed_kg",
   ])
-  for entry in fishery.entries(opening) {
+  for entry in entries {
     settled = entry.allocation.settlement
     sheet.write_row([
       "{fishery.terms.year}",
@@ -17,6 +23,8 @@ pub fn balances(fishery: Fishery, opening: Opening) -> Text {
       "{settled.deducted}",
       "{settled.final}",
       "{settled.carried_forward}",
+      "{total_allocation}",
+      "{total_owed}",
     ])
   }
 

@@ -143,11 +143,11 @@ test "a damaged file is accepted or refused, and never causes a panic" (
 test "the example's balances" with scenarios {
   with_example(() => {
     expect run_command("balances cod").stdout.lines()[..5] == [
-      "season,holder,base_kg,carryover_kg,deducted_kg,allocation_kg,owed_kg",
-      "2027,Ida Dunn,12723,0,12723,0,1474",
-      "2027,Jon Dunn,114510,0,0,114510,0",
-      "2027,Cormorant Ltd,185455,0,6689,178766,0",
-      "2027,Eider & Sons,114545,3190,0,117735,0",
+      "season,holder,base_kg,carryover_kg,deducted_kg,allocation_kg,owed_kg,total_allocation_kg,total_owed_kg",
+      "2027,Ida Dunn,12723,0,12723,0,1474,983670,1474",
+      "2027,Jon Dunn,114510,0,0,114510,0,983670,1474",
+      "2027,Cormorant Ltd,185455,0,6689,178766,0,983670,1474",
+      "2027,Eider & Sons,114545,3190,0,117735,0,983670,1474",
     ]
   })
 }
@@ -165,13 +165,17 @@ fn roll_over(year: Int) {
 test "an overrun follows its holder from season to season until it's repaid" with scenarios {
   with_example(() => {
     add_row("cod/landings.csv", "2026-11-01,Ida Dunn,whole,15000")
-    expect run_command("balances cod").stdout.lines()[1] == "2027,Ida Dunn,12723,0,12723,0,16474"
+    expect run_command("balances cod").stdout.lines()[1]
+      == "2027,Ida Dunn,12723,0,12723,0,16474,983670,16474"
     roll_over(2028)
-    expect run_command("balances cod").stdout.lines()[1] == "2028,Ida Dunn,12723,0,12723,0,3751"
+    expect run_command("balances cod").stdout.lines()[1]
+      == "2028,Ida Dunn,12723,0,12723,0,3751,1060644,3751"
     roll_over(2029)
-    expect run_command("balances cod").stdout.lines()[1] == "2029,Ida Dunn,12723,0,3751,8972,0"
+    expect run_command("balances cod").stdout.lines()[1]
+      == "2029,Ida Dunn,12723,0,3751,8972,0,1077314,0"
     roll_over(2030)
-    expect run_command("balances cod").stdout.lines()[1] == "2030,Ida Dunn,12723,897,0,13620,0"
+    expect run_command("balances cod").stdout.lines()[1]
+      == "2030,Ida Dunn,12723,897,0,13620,0,1082730,0"
   })
 }
 
@@ -268,13 +272,23 @@ fn run_seasons(take sample: Sample, seed: u64, check: fn(Sample, Text)) {
 
 fn expect_modeled_balances(seed: u64) {
   run_seasons(samples.draw(seed), seed, (sample, sheet) => {
-    rows = modeled(sample).accounts().map(each => {
-      amounts = [each.base, each.carryover, each.deducted, each.final, each.owed]
+    accounts = modeled(sample).accounts()
+    (all_final, all_owed) = (accounts.sum(each => each.final), accounts.sum(each => each.owed))
+    rows = accounts.map(each => {
+      amounts = [
+        each.base,
+        each.carryover,
+        each.deducted,
+        each.final,
+        each.owed,
+        all_final,
+        all_owed,
+      ]
       "{sample.year},{each.holder.name},{amounts.map(kg => "{kg}").join(",")}\n"
     })
 
     expect sheet
-      == "season,holder,base_kg,carryover_kg,deducted_kg,allocation_kg,owed_kg\n{rows.join("")}"
+      == "season,holder,base_kg,carryover_kg,deducted_kg,allocation_kg,owed_kg,total_allocation_kg,total_owed_kg\n{rows.join("")}"
   })
 }
 
@@ -299,7 +313,7 @@ test "over the years, no kilogram is written off or charged twice" (seed: u64) w
       for holder in sample.holders() {
         row = rows.first_where(cells => cells[1] == holder.name) else panic("they have a row")
         [base, _, _, allocation, owed] =
-          row[2..].filter_map(cell => cell.to_int()) else panic("those are five numbers")
+          row[2..7].filter_map(cell => cell.to_int()) else panic("those are five numbers")
         landed = holder.landings.sum(landing => landing.grams * landing.form.factor)
         edit left = books.get(holder.name) else panic("nobody joins")
         left += base - (landed + 5_000_000) / 10_000_000
@@ -315,9 +329,9 @@ test "a holder who has left keeps their debt, even in a group with no shares" wi
     add_row("cod/holders.csv", "Kit,{each("Dunn", "Zephyr")},0")
     add_row("cod/last_season.csv", "2026,Kit,100,7")
     add_row("cod/landings.csv", "2026-11-01,Kit,whole,150")
-    expect printed("balances cod").contains("\n2027,Kit,0,0,0,0,57\n")
+    expect printed("balances cod").contains("\n2027,Kit,0,0,0,0,57,983670,1531\n")
     roll_over(2028)
-    expect printed("balances cod").contains("\n2028,Kit,0,0,0,0,57\n")
+    expect printed("balances cod").contains("\n2028,Kit,0,0,0,0,57,1071893,57\n")
   })
 }
 

@@ -131,6 +131,32 @@ fn Records.add_last_season(self, edit accounts: Map<Text, Account>, terms: Terms
 
     account.has_last_season = true
   })
+
+  check_total(@last_season, "allocation_kg")
+  check_total(@last_season, "owed_kg")
+}
+
+// Without this, a holder whose row was lost would pass for a newcomer. A sheet that was written by
+// hand needn't have totals.
+fn check_total(balances: Sheet, column: Str) {
+  total_column = "total_{column}"
+  if not balances.has_column(total_column) { return }
+
+  var amounts = List<i128>()
+  balances.each_row([column], row => amounts.push(row.kg(column)))
+  if amounts.is_empty() {
+    fail balances.problem("it has a {total_column} column, but no rows")
+  }
+
+  sum = amounts.sum()
+  balances.each_row([total_column], row => {
+    total = row.number(total_column, "a whole number of kilograms", units.read_total_kg)
+    if total != sum {
+      fail row.problem(
+        "{total_column} is {total}, but {column} adds up to {sum}, so a row is missing or has changed"
+      )
+    }
+  })
 }
 
 fn Records.add_landings(self, edit accounts: Map<Text, Account>, forms: Map<Text, Form>) {

@@ -192,3 +192,18 @@ test "names match beyond ASCII, whatever their case or how an accent was typed" 
   expect records(groups: "Þórshöfn,5\n\u{a0}ÞÓRSHO\u{308}FN,5").refusal()
     == "groups.csv, line 4: group \"ÞÓRSHO\u{308}FN\" is listed twice"
 }
+
+test "totals allow a newcomer, a row of zeros, and more kilograms than one row can hold" {
+  last_season = Sheet {
+    file: "last_season.csv",
+    text: """
+      season,holder,allocation_kg,owed_kg,total_allocation_kg,total_owed_kg
+      2026,Bo,5,9000000000000000000,5,18000000000000000000
+      2026,Cy,0,9000000000000000000,5,18000000000000000000
+      {each("", "2026,Di,0,0,5,18000000000000000000")}
+      """,
+  }
+
+  expect Records { ..records(holders: "Cy,South,1\nDi,South,1"), last_season }.refusal()
+    == "accepted"
+}

@@ -21,14 +21,21 @@ fn Sheet.malformed(self, error: csv.ParseError) -> Problem {
   Problem { file: @file, line: error.line, message: "{error.kind.message()}" }
 }
 
-// The sheet needs all of `columns`, in any order, and may have others. Blank rows are skipped.
-pub fn Sheet.each_row(self, columns: [Str], handle: fn(Row) fails Problem) {
+fn Sheet.reader(self) -> csv.Reader {
   var reader = csv.named_reader(@text, ',') catch e { fail @malformed(e) }
   reader.rename_columns(name => name.trim().lower_ascii()) catch e { fail @malformed(e) }
+  reader
+}
+
+pub fn Sheet.has_column(self, column: Str) -> Bool { @reader().names.any(name => name == column) }
+
+// The sheet needs all of `columns`, in any order, and may have others. Blank rows are skipped.
+pub fn Sheet.each_row(self, columns: [Str], handle: fn(Row) fails Problem) {
   for column in columns {
-    if not reader.names.any(name => name == column) { fail @problem("there's no {column} column") }
+    if not @has_column(column) { fail @problem("there's no {column} column") }
   }
 
+  var reader = @reader()
   while reader.next() catch e { fail @malformed(e) } {
     if not reader.row.all(cell => cell.is_blank()) { handle(Row { file: @file, reader }) }
   }

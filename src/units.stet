@@ -17,6 +17,11 @@ pub const whole_percent = 1_000_000
 
 pub fn read_kg(text: Str) -> Kg? { Kg.of((try WholeKg.read(text)).units) }
 
+// A total of many Kg may be more than one can hold.
+pub fn read_total_kg(text: Str) -> i128? {
+  i128.parse(text) catch _ { return none }
+}
+
 pub fn read_shares(text: Str) -> Shares? { Shares.of(try AnyShares.read(text)) }
 
 pub fn read_percent(text: Str) -> Percent? { Percent.of(try AnyPercent.read(text)) }
