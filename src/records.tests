@@ -207,3 +207,8 @@ test "totals allow a newcomer, a row of zeros, and more kilograms than one row c
   expect Records { ..records(holders: "Cy,South,1\nDi,South,1"), last_season }.refusal()
     == "accepted"
 }
+
+test "an invisible character doesn't give a group a second cap" {
+  expect records(groups: "South\u{200b},60").refusal()
+    == "groups.csv, line 3: group \"South\u{200b}\" is listed twice"
+}
