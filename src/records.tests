@@ -212,3 +212,58 @@ test "an invisible character doesn't give a group a second cap" {
   expect records(groups: "South\u{200b},60").refusal()
     == "groups.csv, line 3: group \"South\u{200b}\" is listed twice"
 }
+
+const invisibles: List<Text> = [
+  "\u{ad}",
+  "\u{200b}",
+  "\u{200c}",
+  "\u{200d}",
+  "\u{2060}",
+  "\u{fe0f}",
+  "\u{feff}",
+]
+
+const gaps: List<Text> = ["  ", "\u{a0}", "\u{2009}", "\u{202f}", "\u{3000}", " \u{200b} "]
+
+// Spellings of an ASCII name that staff couldn't tell from it on a screen.
+fn lookalikes(name: Str) -> List<Text> {
+  var spellings = gaps.flat_map(gap => [name.replace(" ", gap), "{gap}{name}{gap}"])
+  for at in 0..=name.size {
+    for invisible in invisibles { spellings.push("{name[..at]}{invisible}{name[at..]}") }
+  }
+
+  spellings
+}
+
+test "names that look the same are the same, in every sheet" {
+  (groups, holders, factors) = ("A b,5", "A b,A b,1", "A b,2")
+  plain = records(
+    groups: groups,
+    holders: holders,
+    factors: factors,
+    last: "2026,A b,0,9",
+    landed: "A b,A b,3",
+  ).fishery()
+  for name in lookalikes("A b") {
+    expect records(groups: "{groups}\n{name},5").refusal().ends_with("is listed twice")
+    expect records(holders: "A b,South,1\n{name},South,1").refusal().ends_with("is listed twice")
+    expect records(factors: "{factors}\n{name},2").refusal().ends_with("is listed twice")
+    expect records(
+      groups: groups,
+      holders: "A b,{name},1",
+      factors: factors,
+      last: "2026,{name},0,9",
+      landed: "{name},{name},3",
+    ).fishery() == plain
+  }
+}
+
+test "a name that looks blank is blank" {
+  for name in invisibles + gaps {
+    expect records(holders: "{name},South,1").refusal() == "holders.csv, line 3: holder is blank"
+  }
+}
+
+test "names that look different stay apart" {
+  expect records(groups: "A b,1\nAb,1\nA-b,1\nA'b,1\nÁb,1\nAb',1").refusal() == "accepted"
+}
