@@ -30,8 +30,10 @@
 
 ## Other rules
 
-- Names of holders, groups and forms match whatever their case and the spaces at their ends. The
-  "order of name" is that of the lower-case names, character by character, so h10 comes before h2.
+- Names of holders, groups and forms match whatever their case, their invisible characters, the
+  spaces at their ends, and the kind and number of spaces between their words.
+- The "order of name" ignores the same things, and goes character by character, so h10 comes before
+  h2, and Zed before Ása.
 - A name can't be blank, or contain a line break or another control character.
 - In `balances`, a name that a spreadsheet would run as a formula gets a ' before it. Such a mark is
   dropped when a name is read.

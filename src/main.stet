@@ -2,8 +2,8 @@
 import cli
 import io
 import system
-import unicode { name_key }
 import ./balances
+import ./names { name_key }
 import ./records { Records }
 import ./season
 import ./sheet { Sheet }

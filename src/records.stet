@@ -1,6 +1,6 @@
 // Checks the office's six sheets against each other, and builds a Fishery from them.
-import unicode { name_key }
 import ./landings { Factor, Landed }
+import ./names { name_key }
 import ./season { Fishery, Group, Holder, Terms }
 import ./settlement { LastSeason }
 import ./sheet { Row, Sheet }

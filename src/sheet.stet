@@ -1,6 +1,7 @@
 // Reads the CSV files that staff keep, and says where any mistake is.
 import csv
 import unicode
+import ./names { name_key }
 import ./units { Kg, Percent }
 
 pub data Problem { file: Text, line: Int?, message: Text }
@@ -53,7 +54,7 @@ fn Row.cell(self, column: Str) -> Str {
 // looks like a formula has a ' before it in the balances that we wrote.
 pub fn Row.name(self, column: Str) -> Text {
   name = csv.unescape_formula(@cell(column))
-  if name.is_empty() { fail @problem("{column} is blank") }
+  if name_key(name).is_empty() { fail @problem("{column} is blank") }
   if name.char_list().any(c => c.is_unsafe_to_print()) {
     fail @problem("{column} has a line break or another control character")
   }
