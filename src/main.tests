@@ -224,6 +224,13 @@ test "a holder's own statement never comes with that of someone whose name is li
   })
 }
 
+test "a holder whose name starts with an apostrophe can get their statement" with scenarios {
+  with_example(() => {
+    add_row("cod/holders.csv", "'88 Boats,Dunn,10")
+    expect printed(`statements cod --holder "'88 Boats"`).lines()[1] == "   Holder: '88 Boats"
+  })
+}
+
 test "every holder gets a page, which names nobody else" with scenarios {
   with_example(() => {
     names = ["Ida", "Jon", "Cormorant", "Eider", "Aurora", "Boreal", "Fulmar", "Gannet"]
