@@ -1,3 +1,4 @@
+import unicode
 import ./records { Records }
 import ./samples { records_of }
 import ./sheet { Sheet }
@@ -24,11 +25,14 @@ fn leaver_records(name: Str, year: Int, last_season: Text? = none) -> Records {
   }
 }
 
-// A name may be refused. One that's accepted has to find its debt again in the next season.
+// A name may be refused. One that's accepted has to be kept as it was typed, since the reports
+// and --holder go by that, and has to find its debt again in the next season.
 fn keeps_debt_or_is_refused(name: Str) -> Bool {
   fishery = leaver_records(name, 2027).fishery() catch problem {
     return problem.file == "holders.csv"
   }
+
+  expect fishery.groups[0].holders[0].name == unicode.trim(name)
 
   next = leaver_records(name, 2028, balances(fishery, fishery.open())).fishery()
   next.groups[0].holders[0].last.owed == 57
