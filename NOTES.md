@@ -35,8 +35,8 @@
 - The "order of name" ignores the same things, and goes character by character, so h10 comes before
   h2, and Zed before Ása.
 - A name can't be blank, or contain a line break or another control character.
-- In `balances`, a name that a spreadsheet would run as a formula gets a ' before it. Such a mark is
-  dropped when a name is read.
+- In `balances`, a name that a spreadsheet would run as a formula gets a ' before it. So a ' that
+  doesn't follow a word is ignored when names are matched. Other reports print a name as it was typed.
 - Numbers are digits and a point: no sign, exponent or thousands separator. Too many decimal places
   are refused, and not rounded.
 - The run stops at the first mistake, names its file and line, and prints nothing else.

@@ -267,3 +267,9 @@ test "a name that looks blank is blank" {
 test "names that look different stay apart" {
   expect records(groups: "A b,1\nAb,1\nA-b,1\nA'b,1\nÁb,1\nAb',1").refusal() == "accepted"
 }
+
+test "a name matches with or without an apostrophe in front" {
+  name = each("88 Boats", "'88 Boats", "''88 Boats")
+  fishery = records(holders: "'88 Boats,South,1", last: "2026,{name},0,9").fishery()
+  expect fishery.groups[0].holders[0].last.owed == 9
+}

@@ -50,10 +50,9 @@ fn Row.cell(self, column: Str) -> Str {
   unicode.trim(@reader.get(column) else panic("each_row was given this column"))
 }
 
-// Names are printed in statements, so one mustn't be able to forge a line there. A name that
-// looks like a formula has a ' before it in the balances that we wrote.
+// Names are printed in statements, so one mustn't be able to forge a line there.
 pub fn Row.name(self, column: Str) -> Text {
-  name = csv.unescape_formula(@cell(column))
+  name = @cell(column)
   if name_key(name).is_empty() { fail @problem("{column} is blank") }
   if name.char_list().any(c => c.is_unsafe_to_print()) {
     fail @problem("{column} has a line break or another control character")
