@@ -73,6 +73,14 @@ test "a mistake in the files stops the run before anything is printed" with scen
   })
 }
 
+test "ditto marks in a column that's ignored don't hide a landing" with scenarios {
+  with_example(() => {
+    add_row("cod/landings.csv", "\",Ida Dunn,whole,5000\n\",Aurora Trawl,whole,1")
+    expect run_command("balances cod")
+      == refusal(1, "landings.csv, line 12: a stray quote joins this row to a later one")
+  })
+}
+
 test "an amount that's too large stops the run" with scenarios {
   with_example(() => {
     add_row("cod/landings.csv", "2026-11-01,Ida Dunn,filleted,900000000000")
