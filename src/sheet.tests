@@ -36,3 +36,19 @@ test "a name is one line that isn't blank" {
   expect read_weights("name,kg\n\"A\nB\",1\n")
     == "a.csv, line 2: name has a line break or another control character"
 }
+
+test "wherever two stray quotes are, the sheet is refused or every row is read" {
+  var cells = "a,name,b,kg,c,x,Ann,x,1,x,x,Bo,x,2,x,x,Cy,x,3,x".split(',').map(cell => "{cell}")
+  (opening, closing) = (each(0..cells.size), each(0..cells.size))
+  cells[opening] = "\"{cells[opening]}"
+  cells[closing] = "{cells[closing]}\""
+  outcome =
+    read_weights(List.filled_by(4, r => cells[5 * r..5 * r + 5].join(",")).join(each("\n", "\r\n")))
+  expect outcome.starts_with("a.csv") or outcome == "Ann=1;Bo=2;Cy=3;"
+}
+
+test "a heading or a note may still have several lines, and commas" {
+  expect read_weights(
+    "name,kg,\"Postal\naddress\"\nAnn,1,\"Unit 2, 5 Quay Road, Docks\nLerwick, Shetland\"\n"
+  ) == "Ann=1;"
+}
