@@ -39,6 +39,9 @@
   doesn't follow a word is ignored when names are matched. Other reports print a name as it was typed.
 - Numbers are digits and a point: no sign, exponent or thousands separator. Too many decimal places
   are refused, and not rounded.
+- A cell in an ignored column may have several lines, unless its commas fall just as if it had
+  swallowed the end of one row and the start of another. That's refused as a stray quote, and so is
+  a heading of several lines in a sheet with no rows.
 - The run stops at the first mistake, names its file and line, and prints nothing else.
 - last_season.csv has to be for the year before the season. Landings aren't checked by date, and two
   equal rows are two landings.

@@ -22,9 +22,26 @@ fn Sheet.malformed(self, error: csv.ParseError) -> Problem {
   Problem { file: @file, line: error.line, message: "{error.kind.message()}" }
 }
 
+fn Sheet.stray_quote(self, line: Int) -> Problem {
+  Problem { file: @file, line, message: "a stray quote joins this row to a later one" }
+}
+
+// Two stray quotes, such as ditto marks, make one cell of all that's between them. Unlike a note of
+// several lines, that cell starts with the rest of one row, and ends with the start of another.
+fn Sheet.check_quotes(self, cells: [Text], line: Int) {
+  for column, cell in cells {
+    (before, some(last_line)) = cell.cut_last('\n') else continue
+    (first_line, _) = before.cut('\n')
+    if first_line.count(",") == cells.size - 1 - column and last_line.count(",") == column {
+      fail @stray_quote(line)
+    }
+  }
+}
+
 fn Sheet.reader(self) -> csv.Reader {
   var reader = csv.named_reader(@text, ',') catch e { fail @malformed(e) }
   reader.rename_columns(name => name.trim().lower_ascii()) catch e { fail @malformed(e) }
+  @check_quotes(reader.names, reader.line)
   reader
 }
 
@@ -36,9 +53,17 @@ pub fn Sheet.each_row(self, columns: [Str], handle: fn(Row) fails Problem) {
     if not @has_column(column) { fail @problem("there's no {column} column") }
   }
 
-  var reader = @reader()
+  var reader = @reader(), has_rows = false
+  headings_line = reader.line
   while reader.next() catch e { fail @malformed(e) } {
+    has_rows = true
+    @check_quotes(reader.row, reader.line)
     if not reader.row.all(cell => cell.is_blank()) { handle(Row { file: @file, reader }) }
+  }
+
+  // If a heading swallowed every row, none is left to show how many columns there should be.
+  if not has_rows and reader.names.any(name => name.contains("\n")) {
+    fail @stray_quote(headings_line)
   }
 }
 
