@@ -35,6 +35,9 @@ pub spec fn is_percent_of(part: Int, percent: Percent, kg: Int) -> Bool {
 pub fn percent_of(percent: Percent, kg: Kg) -> Kg {
   claim is_percent_of(result, percent, kg)
 
+  // The other claims about percentages share `whole_percent` with this code, so this one pins it.
+  claim if percent == 100 { result == kg }
+
   kg.mul_div(percent.units, whole_percent, :floor) else panic("a part is no more than the whole")
 }
 
