@@ -15,6 +15,19 @@
 5. **What limits carryover?** A percentage of the holder's final allocation last season.
 6. **Are shares percentages?** They're relative. A holder's part is their shares over all shares, so
    percentages that add up to 97 are scaled up, and the missing 3 don't go to the reserve.
+7. **Is rounding twice acceptable?** Groups are rounded, and then their holders, so a holder can end
+   up over a kilogram from their exact share. With 100 kg, and groups holding 5 and 1 + 20 + 1
+   shares, the holder of 20 gets 73 for an exact 74.07. Rounding all holders at once would need a
+   rule for a spare kilogram that takes a group over its cap.
+8. **Does a debt follow shares that are sold?** It stays with the holder. One who moves all of their
+   shares to another company, even in the same group, owes it for ever and has nothing deducted.
+   It could be charged to the buyer or the group instead.
+9. **Should "25.000" kilograms be refused?** A point is always a decimal point, so that reserve is
+   25 kg, and not 25,000. Columns of whole kilograms could refuse any point, but weights couldn't.
+10. **Should last_season.csv have to have totals?** They're optional, so that older and hand-written
+    sheets still work. Without them, a lost row can write off a debt unnoticed.
+11. **Should landings say which season they're from?** They don't, so last year's landings.csv, if
+    it's left in place, is charged again. A required season column would stop that.
 
 ## Rules that must always hold
 
@@ -23,8 +36,9 @@
 3. No overrun is written off or charged twice. What can't be deducted this season is carried
    forward in full, and nobody's allocation goes below zero.
 4. Nobody carries over more than they left unused, or more than the limit.
-5. Everyone gets their share, to the nearest kilograms: only its cap holds a group back, and fish
-   goes to the reserve beyond what was set aside only when no group can take it.
+5. Every group gets its share, and every holder their part of that, each to within a kilogram. Only
+   its cap holds a group back, and fish goes to the reserve beyond what was set aside only when no
+   group can take it.
 6. A statement shows every step and every rounding that led to the holder's final kilograms.
 7. A mistake in the files stops the run, and is never guessed at or skipped.
 
@@ -38,7 +52,9 @@
 - In `balances`, a name that a spreadsheet would run as a formula gets a ' before it. So a ' that
   doesn't follow a word is ignored when names are matched. Other reports print a name as it was typed.
 - Numbers are digits and a point: no sign, exponent or thousands separator. Too many decimal places
-  are refused, and not rounded.
+  are refused, and not rounded, unless the extra ones are zeros.
+- No two columns may have the same heading, even if they're ignored.
+- A file can't be a link that leads out of the season's folder.
 - A cell in an ignored column may have several lines, unless its commas fall just as if it had
   swallowed the end of one row and the start of another. That's refused as a stray quote, and so is
   a heading of several lines in a sheet with no rows.
