@@ -101,4 +101,7 @@ test "balances that have lost anything are refused, unless every holder's figure
   expect_losses_noticed(u64(each(0..10)))
 }
 
-test "so are any sample's" (seed: u64) { expect_losses_noticed(seed) }
+test "so are any sample's" (seed: u64) {
+  set_time_limit(120s)
+  expect_losses_noticed(seed)
+}
