@@ -16,12 +16,15 @@ fn leaver_records(name: Str, year: Int, last_season: Text? = none) -> Records {
       file: "holders.csv",
       text: "holder,group,shares\n{cell},Gone,0\nThe only one who fishes,Staying,1",
     },
-    factors: Sheet { file: "factors.csv", text: "form,factor" },
+    factors: Sheet { file: "factors.csv", text: "form,factor\nwhole,1" },
     last_season: Sheet {
       file: "last_season.csv",
       text: last_season else "season,holder,allocation_kg,owed_kg\n{year - 1},{cell},0,57",
     },
-    landings: Sheet { file: "landings.csv", text: "holder,form,weight_kg" },
+    landings: Sheet {
+      file: "landings.csv",
+      text: "season,holder,form,weight_kg\n{year - 1},{cell},whole,0",
+    },
   }
 }
 
@@ -51,16 +54,24 @@ test "a debt follows every short name that's made of the signs which a spreadshe
 
 test "a debt follows any name" (name: Text) { expect keeps_debt_or_is_refused(name) }
 
-// The season after a sample's, with the balances that were printed. Nobody has fished, so no
-// landing can give away that a row is missing.
+// The season after a sample's, with the balances that were printed. Nobody has fished, so it's up
+// to last_season.csv to show that a row is missing.
 fn idle_season_after(seed: u64) -> Records {
   var sample = samples.draw(seed)
   fishery = sample.fishery()
+  opening = fishery.open()
   sample.year += 1
+  for g, edit group in sample.groups {
+    for h, edit holder in group.holders {
+      holder.allocation = opening.groups[g].holders[h].settlement.final
+      holder.landings = []
+    }
+  }
+
+  sample.mark_if_idle()
   Records {
     ..records_of(sample.files()),
-    last_season: Sheet { file: "last_season.csv", text: balances(fishery, fishery.open()) },
-    landings: Sheet { file: "landings.csv", text: "holder,form,weight_kg" },
+    last_season: Sheet { file: "last_season.csv", text: balances(fishery, opening) },
   }
 }
 

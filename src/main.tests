@@ -60,14 +60,14 @@ test "the order of the rows doesn't decide a tie" with scenarios {
       "holder,group,shares\n{each("x,a,1\nY,a,1\nW,B,2", "W,B,2\nY,a,1\nx,a,1")}",
     )
     write_file("cod/last_season.csv", "season,holder,allocation_kg,owed_kg")
-    write_file("cod/landings.csv", "holder,form,weight_kg")
+    write_file("cod/landings.csv", "season,holder,form,weight_kg")
     expect run_command("summary cod").stdout.contains("\nx       a         1  ")
   })
 }
 
 test "a mistake in the files stops the run before anything is printed" with scenarios {
   with_example(() => {
-    add_row("cod/landings.csv", "2026-11-01,Ida Dunn,smoked,5")
+    add_row("cod/landings.csv", "2026,2026-11-01,Ida Dunn,smoked,5")
     expect run_command("{each("summary", "balances", "statements")} cod")
       == refusal(1, `landings.csv, line 12: form "smoked" isn't in factors.csv`)
   })
@@ -75,7 +75,7 @@ test "a mistake in the files stops the run before anything is printed" with scen
 
 test "ditto marks in a column that's ignored don't hide a landing" with scenarios {
   with_example(() => {
-    add_row("cod/landings.csv", "\",Ida Dunn,whole,5000\n\",Aurora Trawl,whole,1")
+    add_row("cod/landings.csv", "2026,\",Ida Dunn,whole,5000\n2026,\",Aurora Trawl,whole,1")
     expect run_command("balances cod")
       == refusal(1, "landings.csv, line 12: a stray quote joins this row to a later one")
   })
@@ -83,7 +83,7 @@ test "ditto marks in a column that's ignored don't hide a landing" with scenario
 
 test "an amount that's too large stops the run" with scenarios {
   with_example(() => {
-    add_row("cod/landings.csv", "2026-11-01,Ida Dunn,filleted,900000000000")
+    add_row("cod/landings.csv", "2026,2026-11-01,Ida Dunn,filleted,900000000000")
     expect run_command("summary cod")
       == refusal(1, `the kilograms of holder "Ida Dunn" are too large to add up`)
   })
@@ -163,7 +163,7 @@ test "the example's balances" with scenarios {
 // Makes the folder ready for `year`, after a season in which nobody fished.
 fn roll_over(year: Int) {
   write_file("cod/last_season.csv", run_command("balances cod").stdout)
-  write_file("cod/landings.csv", "holder,form,weight_kg")
+  write_file("cod/landings.csv", "season,holder,form,weight_kg\n{year - 1},Jon Dunn,whole,0")
   write_file(
     "cod/season.csv",
     "season,allowable_catch_kg,reserve_kg,carryover_percent\n{year},1000003,25000,10",
@@ -172,7 +172,7 @@ fn roll_over(year: Int) {
 
 test "an overrun follows its holder from season to season until it's repaid" with scenarios {
   with_example(() => {
-    add_row("cod/landings.csv", "2026-11-01,Ida Dunn,whole,15000")
+    add_row("cod/landings.csv", "2026,2026-11-01,Ida Dunn,whole,15000")
     expect run_command("balances cod").stdout.lines()[1]
       == "2027,Ida Dunn,12723,0,12723,0,16474,983670,16474"
     roll_over(2028)
@@ -343,7 +343,7 @@ test "a holder who has left keeps their debt, even in a group with no shares" wi
     add_row("cod/groups.csv", "Zephyr,10")
     add_row("cod/holders.csv", "Kit,{each("Dunn", "Zephyr")},0")
     add_row("cod/last_season.csv", "2026,Kit,100,7")
-    add_row("cod/landings.csv", "2026-11-01,Kit,whole,150")
+    add_row("cod/landings.csv", "2026,2026-11-01,Kit,whole,150")
     expect printed("balances cod").contains("\n2027,Kit,0,0,0,0,57,983670,1531\n")
     roll_over(2028)
     expect printed("balances cod").contains("\n2028,Kit,0,0,0,0,57,1071893,57\n")

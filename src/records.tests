@@ -23,7 +23,7 @@ fn records(
     },
     landings: Sheet {
       file: "landings.csv",
-      text: "holder,form,weight_kg\nBo,gutted,10.5\n{landed}",
+      text: "season,holder,form,weight_kg\n2026,Bo,gutted,10.5\n{landed}",
     },
   }
 }
@@ -38,7 +38,7 @@ test "the sheets are joined by name, whatever the case, and put in order" {
     groups: "North,12.5",
     holders: "ann,SOUTH,1",
     factors: "filleted,2.6",
-    landed: "BO,Filleted,3\nbo,gutted,10.5",
+    landed: "2026,BO,Filleted,3\n2026,bo,gutted,10.5",
   ).fishery()
   ann = Holder { name: "ann", shares: 1, last: LastSeason { allocation: 0, owed: 0 }, landed: [] }
   bo = Holder {
@@ -86,11 +86,11 @@ test "every name has to be known" {
     == `holders.csv, line 3: group "Suoth" isn't in groups.csv`
   expect records(last: "2026,Cy,0,50").refusal()
     == `last_season.csv, line 3: holder "Cy" isn't in holders.csv`
-  expect records(landed: "Cy,gutted,1").refusal()
+  expect records(landed: "2026,Cy,gutted,1").refusal()
     == `landings.csv, line 3: holder "Cy" isn't in holders.csv`
-  expect records(landed: "Bo,whole,1").refusal()
+  expect records(landed: "2026,Bo,whole,1").refusal()
     == `landings.csv, line 3: form "whole" isn't in factors.csv`
-  expect records(holders: "Cy,South,1", landed: "Cy,gutted,1").refusal()
+  expect records(holders: "Cy,South,1", landed: "2026,Cy,gutted,1").refusal()
     == `landings.csv, line 3: holder "Cy" isn't in last_season.csv`
 }
 
@@ -104,9 +104,9 @@ test "numbers are checked as they come in" {
     == `groups.csv, line 3: cap_percent must be from 0 to 100, with at most 4 decimal places, but is "101"`
   expect records(factors: "filleted,0.38").refusal()
     == `factors.csv, line 3: factor must be 1 or more, with at most 4 decimal places, but is "0.38"`
-  expect records(landed: "Bo,gutted,-4").refusal()
+  expect records(landed: "2026,Bo,gutted,-4").refusal()
     == `landings.csv, line 3: weight_kg must be 0 or more, with at most 3 decimal places, but is "-4"`
-  expect records(landed: "Bo,gutted,9223372036854775").refusal()
+  expect records(landed: "2026,Bo,gutted,9223372036854775").refusal()
     == "landings.csv, line 3: the weights are too large to add up"
 }
 
@@ -174,7 +174,7 @@ test "balances are refused if any row is from an earlier or a later season" {
 }
 
 test "a row that has only some of its cells isn't skipped as blank" {
-  expect records(landed: ",gutted,5").refusal() == "landings.csv, line 3: holder is blank"
+  expect records(landed: "2026,,gutted,5").refusal() == "landings.csv, line 3: holder is blank"
   expect records(last: ",,,50").refusal()
     == `last_season.csv, line 3: season must be a year, but is ""`
 }
@@ -185,7 +185,8 @@ test "a leaver's row in last_season.csv is checked like any other" {
 }
 
 test "two equal rows are two landings" {
-  expect records(landed: "Bo,gutted,10.5").fishery().groups[0].holders[0].landed[0].weight == 21
+  expect records(landed: "2026,Bo,gutted,10.5").fishery().groups[0].holders[0].landed[0].weight
+    == 21
 }
 
 test "names match beyond ASCII, whatever their case or how an accent was typed" {
@@ -242,7 +243,7 @@ test "names that look the same are the same, in every sheet" {
     holders: holders,
     factors: factors,
     last: "2026,A b,0,9",
-    landed: "A b,A b,3",
+    landed: "2026,A b,A b,3",
   ).fishery()
   for name in lookalikes("A b") {
     expect records(groups: "{groups}\n{name},5").refusal().ends_with("is listed twice")
@@ -253,7 +254,7 @@ test "names that look the same are the same, in every sheet" {
       holders: "A b,{name},1",
       factors: factors,
       last: "2026,{name},0,9",
-      landed: "{name},{name},3",
+      landed: "2026,{name},{name},3",
     ).fishery() == plain
   }
 }

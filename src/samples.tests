@@ -123,6 +123,18 @@ fn Sample.keep_a_share(edit self) {
   if @groups.all(group => group.shares() == 0) { @groups[0].holders[0].shares = 1 }
 }
 
+// If there was quota and nobody fished, staff enter one landing of weight 0.
+pub fn Sample.mark_if_idle(edit self) {
+  if @holders().any(holder => not holder.landings.is_empty()) { return }
+
+  for edit group in @groups {
+    if edit group.holders.first_where(each => each.allocation > 0) is some(holder) {
+      holder.landings.push(Landing { form: @forms[0], grams: 0 })
+      return
+    }
+  }
+}
+
 pub fn draw(seed: u64) -> Sample {
   var rng = random.new(seed)
   scale = [10, 1000, 1_000_000, 1_000_000_000][rng.below(4)]
@@ -159,13 +171,14 @@ pub fn draw(seed: u64) -> Sample {
   }
 
   sample.keep_a_share()
+  sample.mark_if_idle()
   if rng.chance(0.3) { sample.stagger_caps(edit rng) }
 
   sample
 }
 
 // Moves on a year, in which some holders leave, some trade shares, and all of them fish. The caller
-// sets what each was allocated and owed.
+// first sets what each was allocated and owed.
 pub fn Sample.move_on(edit self, edit rng: Rng) {
   @year += 1
   for edit group in @groups {
@@ -181,6 +194,7 @@ pub fn Sample.move_on(edit self, edit rng: Rng) {
   }
 
   @keep_a_share()
+  @mark_if_idle()
 }
 
 // Writes `units` with its point `places` digits from the right, and no needless zeros.

@@ -11,7 +11,7 @@ awk -v holders="$holders" 'BEGIN {
   print "group,cap_percent" > "big/groups.csv"
   print "holder,group,shares" > "big/holders.csv"
   print "season,holder,allocation_kg,owed_kg" > "big/last_season.csv"
-  print "holder,form,weight_kg" > "big/landings.csv"
+  print "season,holder,form,weight_kg" > "big/landings.csv"
 
   # Half of the holders are in one group, and the rest are in groups of two, with tight caps.
   print "g0,30" > "big/groups.csv"
@@ -19,7 +19,7 @@ awk -v holders="$holders" 'BEGIN {
   for (h = 0; h < holders; h++) {
     printf "h%d,g%d,%d.%d\n", h, h % 2 ? int(h / 4) + 1 : 0, h * 7919 % 1000, h > "big/holders.csv"
     printf "2026,h%d,%d,%d\n", h, h * 31 % 90000, h % 5 ? 0 : 20000 > "big/last_season.csv"
-    for (n = 0; n < 20; n++) printf "h%d,f%d,%d\n", h, n % 3, (h + n) % 700 * 4 > "big/landings.csv"
+    for (n = 0; n < 20; n++) printf "2026,h%d,f%d,%d\n", h, n % 3, (h + n) % 700 * 4 > "big/landings.csv"
   }
 }'
 
@@ -37,7 +37,7 @@ awk -F, -v reserve="$reserve" -v holders="$holders" '
   FILENAME ~ /holders/ { group[$1] = $2 }
   FILENAME ~ /factors/ { factor[$1] = $2 }
   FILENAME ~ /last_season/ { over[$2] = $4 - $3 }
-  FILENAME ~ /landings/ { over[$1] += $3 * factor[$2] }
+  FILENAME ~ /landings/ { over[$2] += $4 * factor[$3] }
   FILENAME ~ /balances/ {
     rows++; total += $3; base[group[$2]] += $3
     if ($5 + $7 != (over[$2] > 0 ? over[$2] : 0)) refuse($2 ": the overrun has changed")
