@@ -187,6 +187,26 @@ test "an overrun follows its holder from season to season until it's repaid" wit
   })
 }
 
+test "last year's landings aren't charged again" with scenarios {
+  with_example(() => {
+    settled = read_file("cod/landings.csv") else panic("the example has that file")
+    roll_over(2028)
+    write_file("cod/landings.csv", settled)
+    expect run_command("{each("balances", "summary", "statements")} cod")
+      == refusal(1, "landings.csv, line 2: season 2026 isn't the one before 2028")
+  })
+}
+
+test "a first season's empty landings don't turn an overrun into a carryover" with scenarios {
+  with_example(() => {
+    write_file("cod/landings.csv", "season,holder,form,weight_kg\n")
+    expect run_command("balances cod") == refusal(
+      1,
+      "landings.csv: it has no rows, but last_season.csv has allocations. If nothing was landed, enter one landing of weight 0",
+    )
+  })
+}
+
 test "a debt isn't written off when its row is lost from the balances" with scenarios {
   with_example(() => {
     rows = printed("balances cod").lines().map(line => "{line}\n")
