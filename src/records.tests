@@ -274,3 +274,63 @@ test "a name matches with or without an apostrophe in front" {
   fishery = records(holders: "'88 Boats,South,1", last: "2026,{name},0,9").fishery()
   expect fishery.groups[0].holders[0].last.owed == 9
 }
+
+// Gives each landing in turn to `landed_in`, and leaves the others in their own season.
+fn expect_landings_count_once(sample: Sample, landed_in: Int) {
+  var sheets = records_of(sample.files())
+  lines = sheets.landings.text.lines().map(line => "{line}")
+  for r in 1..lines.size {
+    var changed = copy lines
+    changed[r] = "{landed_in}{lines[r].trim_prefix("{sample.year - 1}")}"
+    sheets.landings.text = changed.join("\n")
+    if landed_in == sample.year - 1 {
+      expect sheets.fishery() == sample.fishery()
+    } else {
+      expect sheets.refusal()
+        == "landings.csv, line {r + 1}: season {landed_in} isn't the one before {sample.year}"
+    }
+  }
+}
+
+test "a landing counts in opening the season after its own, and stops any other" {
+  sample = Sample { ..samples.draw(u64(each(0..5))), year: each(2027, 2028, 65_535) }
+  for landed_in in [0, 26, 2025, 2026, 2027, 2028, 65_534, 65_535] {
+    expect_landings_count_once(sample, landed_in)
+  }
+}
+
+test "so does any sample's landing, from any year" (seed: u64, landed_in: u16) {
+  expect_landings_count_once(samples.draw(seed), landed_in)
+}
+
+test "landings can be empty just if nobody had an allocation, whatever they owed" {
+  (bo, cy, owed) = (each(0, 1), each(0, 1), each(0, 9))
+  var sheets = records(holders: "Cy,South,{each(0, 1)}")
+  sheets.last_season.text =
+    "season,holder,allocation_kg,owed_kg\n2026,Bo,{bo},{owed}\n2026,Cy,{cy},{owed}"
+  sheets.landings.text = "season,holder,form,weight_kg{each("", "\n", "\r\n\r\n, ,,\r\n")}"
+  if bo + cy == 0 {
+    expect sheets.refusal() == "accepted"
+  } else {
+    expect sheets.refusal().starts_with("landings.csv: it has no rows")
+  }
+
+  sheets.landings.text.add("\n2026,Bo,gutted,0")
+  expect sheets.refusal() == "accepted"
+}
+
+test "a first season needs only headings, and landings.csv's include season" {
+  var sheets = records()
+  sheets.last_season.text = "season,holder,allocation_kg,owed_kg{each("", "\n,,,\n")}"
+  sheets.landings.text = "season,holder,form,weight_kg"
+  expect sheets.refusal() == "accepted"
+  sheets.landings.text = "holder,form,weight_kg"
+  expect sheets.refusal() == "landings.csv: there's no season column"
+}
+
+test "a landing's date is ignored" {
+  var sheets = records()
+  date = each("2025-12-31", "2027-01-04", "")
+  sheets.landings.text = "date,holder,form,weight_kg,season\n{date},Bo,gutted,10.5,2026"
+  expect sheets.fishery() == records().fishery()
+}

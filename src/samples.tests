@@ -225,7 +225,7 @@ pub fn Sample.files(self) -> List<File> {
 
       for landing in holder.landings {
         form = landing.form.name.upper_ascii()
-        landings.push("{holder.name.lower_ascii()},{form},{decimal(landing.grams, 3)}")
+        landings.push("{@year - 1},{holder.name.lower_ascii()},{form},{decimal(landing.grams, 3)}")
       }
     }
   }
@@ -240,7 +240,7 @@ pub fn Sample.files(self) -> List<File> {
     file("holders.csv", "holder,group,shares", holders, edit rng),
     file("factors.csv", "form,factor", factors, edit rng),
     file("last_season.csv", "season,holder,allocation_kg,owed_kg", last_season, edit rng),
-    file("landings.csv", "holder,form,weight_kg", landings, edit rng),
+    file("landings.csv", "season,holder,form,weight_kg", landings, edit rng),
   ]
 }
 
