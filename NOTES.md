@@ -26,8 +26,6 @@
    25 kg, and not 25,000. Columns of whole kilograms could refuse any point, but weights couldn't.
 10. **Should last_season.csv have to have totals?** They're optional, so that older and hand-written
     sheets still work. Without them, a lost row can write off a debt unnoticed.
-11. **Should landings say which season they're from?** They don't, so last year's landings.csv, if
-    it's left in place, is charged again. A required season column would stop that.
 
 ## Rules that must always hold
 
@@ -41,6 +39,7 @@
    group can take it.
 6. A statement shows every step and every rounding that led to the holder's final kilograms.
 7. A mistake in the files stops the run, and is never guessed at or skipped.
+8. A landing counts only in opening the season after its own, so it's never charged twice.
 
 ## Other rules
 
@@ -59,8 +58,9 @@
   swallowed the end of one row and the start of another. That's refused as a stray quote, and so is
   a heading of several lines in a sheet with no rows.
 - The run stops at the first mistake, names its file and line, and prints nothing else.
-- last_season.csv has to be for the year before the season. Landings aren't checked by date, and two
-  equal rows are two landings.
+- A landing's season column alone says when it counts. Dates are ignored, and two equal rows are two
+  landings.
+- A row whose cells are all blank doesn't count as a row.
 - A last_season.csv with a column of totals needs at least one row. A total is digits alone.
 - A holder with landings needs a row in last_season.csv, even if their allocation was 0.
 - Every form that's landed needs a factor, including whole fish.

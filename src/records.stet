@@ -42,6 +42,14 @@ fn read_year(row: Row) -> u16 {
   row.number("season", "a year", cell => u16.of(try cell.to_int()))
 }
 
+// Balances or landings that are left over from an earlier year would be charged twice.
+fn check_season(row: Row, terms: Terms) {
+  year = read_year(row)
+  if Int(year) + 1 != terms.year {
+    fail row.problem("season {year} isn't the one before {terms.year}")
+  }
+}
+
 fn Records.read_terms(self) -> Terms {
   var terms: Terms? = none
   @season.each_row(["season", "allowable_catch_kg", "reserve_kg", "carryover_percent"], row => {
@@ -112,12 +120,7 @@ fn Records.read_factors(self) -> Map<Text, Form> {
 // A holder who has left still has to be among the holders, or what they owe would vanish.
 fn Records.add_last_season(self, edit accounts: Map<Text, Account>, terms: Terms) {
   @last_season.each_row(["season", "holder", "allocation_kg", "owed_kg"], row => {
-    // A sheet that's left over from the year before would charge its overruns twice.
-    year = read_year(row)
-    if Int(year) + 1 != terms.year {
-      fail row.problem("season {year} isn't the one before {terms.year}")
-    }
-
+    check_season(row, terms)
     key = known_key(row, "holder", accounts, @holders)
     edit account = accounts.get(key) else panic("the key is known")
     if account.has_last_season {
@@ -159,8 +162,14 @@ fn check_total(balances: Sheet, column: Str) {
   })
 }
 
-fn Records.add_landings(self, edit accounts: Map<Text, Account>, forms: Map<Text, Form>) {
-  @landings.each_row(["holder", "form", "weight_kg"], row => {
+fn Records.add_landings(
+  self,
+  edit accounts: Map<Text, Account>,
+  forms: Map<Text, Form>,
+  terms: Terms,
+) {
+  @landings.each_row(["season", "holder", "form", "weight_kg"], row => {
+    check_season(row, terms)
     key = known_key(row, "holder", accounts, @holders)
     edit account = accounts.get(key) else panic("the key is known")
 
@@ -179,6 +188,14 @@ fn Records.add_landings(self, edit accounts: Map<Text, Account>, forms: Map<Text
       account.holder.landed.push(Landed { form: form.name, weight, factor: form.factor })
     }
   })
+
+  // With no rows, nothing says which season the sheet is from.
+  if accounts.all((_, account) => account.holder.landed.is_empty())
+      and accounts.any((_, account) => account.holder.last.allocation > 0) {
+    fail @landings.problem(
+      "it has no rows, but {@last_season.file} has allocations. If nothing was landed, enter one landing of weight 0"
+    )
+  }
 }
 
 // Everything is put in order of name, so that the order of the rows never decides a tie.
@@ -187,7 +204,7 @@ pub fn Records.fishery(self) -> Fishery {
   var groups = @read_groups()
   var accounts = @read_holders(groups)
   @add_last_season(edit accounts, terms)
-  @add_landings(edit accounts, @read_factors())
+  @add_landings(edit accounts, @read_factors(), terms)
 
   for key in accounts.keys().sorted() {
     edit account = accounts.get(key) else panic("the key is known")
