@@ -23,6 +23,12 @@ fn add_row(path: Str, row: Str) {
   write_file(path, "{read_file(path) else panic("the example has that file")}{row}\n")
 }
 
+fn replace_in(path: Str, from: Str, to: Str) {
+  text = read_file(path) else panic("the example has that file")
+  expect text.contains(from)
+  write_file(path, text.replace(from, to))
+}
+
 fn refusal(exit_code: u8, message: Str) -> CommandResult {
   CommandResult { exit_code, stderr: "quota: {message}\n" }
 }
@@ -78,6 +84,26 @@ test "ditto marks in a column that's ignored don't hide a landing" with scenario
     add_row("cod/landings.csv", "2026,\",Ida Dunn,whole,5000\n2026,\",Aurora Trawl,whole,1")
     expect run_command("balances cod")
       == refusal(1, "landings.csv, line 12: a stray quote joins this row to a later one")
+  })
+}
+
+test "a reserve of 25.000 isn't read as 25 kg" with scenarios {
+  with_example(() => {
+    replace_in("cod/season.csv", "25000", "25.000")
+    expect run_command("balances cod") == refusal(
+      1,
+      `season.csv, line 2: reserve_kg must be a whole number of kilograms, in digits alone, but is "25.000"`,
+    )
+  })
+}
+
+test "an allocation of 205.000 isn't read as 205 kg" with scenarios {
+  with_example(() => {
+    replace_in("cod/last_season.csv", "205000", "205.000")
+    expect run_command("balances cod") == refusal(
+      1,
+      `last_season.csv, line 2: allocation_kg must be a whole number of kilograms, in digits alone, but is "205.000"`,
+    )
   })
 }
 
