@@ -22,8 +22,6 @@
 8. **Does a debt follow shares that are sold?** It stays with the holder. One who moves all of their
    shares to another company, even in the same group, owes it for ever and has nothing deducted.
    It could be charged to the buyer or the group instead.
-9. **Should "25.000" kilograms be refused?** A point is always a decimal point, so that reserve is
-   25 kg, and not 25,000. Columns of whole kilograms could refuse any point, but weights couldn't.
 10. **Should last_season.csv have to have totals?** They're optional, so that older and hand-written
     sheets still work. Without them, a lost row can write off a debt unnoticed.
 
@@ -40,6 +38,7 @@
 6. A statement shows every step and every rounding that led to the holder's final kilograms.
 7. A mistake in the files stops the run, and is never guessed at or skipped.
 8. A landing counts only in opening the season after its own, so it's never charged twice.
+9. A figure of whole kilograms is read as exactly its digits, or refused.
 
 ## Other rules
 
@@ -50,8 +49,8 @@
 - A name can't be blank, or contain a line break or another control character.
 - In `balances`, a name that a spreadsheet would run as a formula gets a ' before it. So a ' that
   doesn't follow a word is ignored when names are matched. Other reports print a name as it was typed.
-- Numbers are digits and a point: no sign, exponent or thousands separator. Too many decimal places
-  are refused, and not rounded, unless the extra ones are zeros.
+- A number has no sign, exponent or thousands separator. In a weight, a share, a factor or a
+  percentage, too many decimal places are refused, and not rounded, unless the extra ones are zeros.
 - No two columns may have the same heading, even if they're ignored.
 - A file can't be a link that leads out of the season's folder.
 - A cell in an ignored column may have several lines, unless its commas fall just as if it had

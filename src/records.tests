@@ -110,6 +110,20 @@ test "numbers are checked as they come in" {
     == "landings.csv, line 3: the weights are too large to add up"
 }
 
+test "weights, shares, factors and percentages keep their decimals" {
+  [with_point, without] = ["25.000", "25"].map(
+    number => records(
+      season: "2027,1000,100,{number}",
+      groups: "North,{number}",
+      holders: "Cy,North,{number}",
+      factors: "dried,{number}",
+      last: "2026,Cy,0,0",
+      landed: "2026,Cy,dried,{number}",
+    ).fishery()
+  ) else panic("there are two")
+  expect with_point == without
+}
+
 test "somebody has to hold shares" {
   holders = Sheet { file: "holders.csv", text: "holder,group,shares\nBo,South,0" }
   expect Records { ..records(), holders }.refusal() == "holders.csv: nobody holds any shares"
@@ -125,6 +139,8 @@ test "every holder and every figure in the sheets reaches the fishery" {
 
 test "any sample's sheets are read back" (seed: u64) { expect_read_back(samples.draw(seed)) }
 
+const dotted: List<Text> = ["0.5", "25.000", "25000.0", "0.", ".0"]
+
 // For each column of each sheet, what mustn't be accepted there. A blank is tried in all of them.
 table mistakes(column: Str) -> List<Text> {
   "season"                             => ["2026.5", "-2026", "+2026", "67562"]
@@ -133,7 +149,7 @@ table mistakes(column: Str) -> List<Text> {
   "cap_percent" or "carryover_percent" => ["-1", "1e1", "10%", "100.0001", "0.00001"]
   "factor"                             => ["0", "0.9999", "1e0", "1.00001", "1.1.1"]
   "weight_kg"                          => ["-1", "1e2", "0.0001", "5kg", `"1,000"`]
-  else                                 => ["-1", "1e2", "0.5", "n/a", `"1,000"`, "9223372036854775808"]
+  else                                 => ["-1", "1e2", "n/a", `"1,000"`, "9223372036854775808"] + dotted
 }
 
 test "a mistake in any cell of any sheet is refused, with its file, line and column" {

@@ -97,7 +97,7 @@ pub fn Row.number<T: Owned>(self, column: Str, expected: Str, parse: fn(Str) -> 
 }
 
 pub fn Row.kg(self, column: Str) -> Kg {
-  @number(column, "a whole number of kilograms", units.read_kg)
+  @number(column, "a whole number of kilograms, in digits alone", units.read_kg)
 }
 
 pub fn Row.percent(self, column: Str) -> Percent {

@@ -11,7 +11,7 @@ fn read_weights(text: Str) -> Text {
 }
 
 test "a sheet is read as a spreadsheet saves it" {
-  expect read_weights("\u{feff}Note, KG ,Name\r\nx,5.0, Ann \r\n,,\r\n\r\n,7,\"Bo, Ltd\"\r\n")
+  expect read_weights("\u{feff}Note, KG ,Name\r\nx, 5 , Ann \r\n,,\r\n\r\n,7,\"Bo, Ltd\"\r\n")
     == "Ann=5;Bo, Ltd=7;"
 }
 
@@ -26,9 +26,9 @@ test "malformed CSV is refused, with its line" {
 }
 
 test "kilograms are never guessed at" {
-  kg = each("", "-1", "1.5", "1E+3", "1 000", ".", "9223372036854775808")
+  kg = each("", "-1", "1.5", "5.0", "1E+3", "1 000", ".", "9223372036854775808")
   expect read_weights("name,kg\nAnn,{kg}\n")
-    == "a.csv, line 2: kg must be a whole number of kilograms, but is \"{kg}\""
+    == "a.csv, line 2: kg must be a whole number of kilograms, in digits alone, but is \"{kg}\""
 }
 
 test "a name is one line that isn't blank" {

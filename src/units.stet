@@ -15,7 +15,16 @@ pub type AnyPercent = Decimal(4)
 // 100% in a Percent's units.
 pub const whole_percent = 1_000_000
 
-pub fn read_kg(text: Str) -> Kg? { Kg.of((try WholeKg.read(text)).units) }
+// A point is refused even before zeros, since "25.000" may mean 25 or 25,000.
+pub fn read_kg(text: Str) -> Kg? {
+  claim if result is some(kg) { kg == value_of_digits(text, 10) }
+  claim (result is not none)
+    == (not text.is_empty()
+      and text.bytes.all(byte => byte.is_digit())
+      and value_of_digits(text, 10) <= Int.max_value())
+
+  Kg.of(try text.parse_digits(10))
+}
 
 // A total of many Kg may be more than one can hold.
 pub fn read_total_kg(text: Str) -> i128? {
