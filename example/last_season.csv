@@ -6,3 +6,4 @@ season,holder,allocation_kg,owed_kg
 2026,Fulmar Boats,158007,0
 2026,Gannet Lines,84000,0
 2026,Ida Dunn,0,9400
+2026,Jon Dunn,0,0

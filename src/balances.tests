@@ -19,7 +19,11 @@ fn leaver_records(name: Str, year: Int, last_season: Text? = none) -> Records {
     factors: Sheet { file: "factors.csv", text: "form,factor\nwhole,1" },
     last_season: Sheet {
       file: "last_season.csv",
-      text: last_season else "season,holder,allocation_kg,owed_kg\n{year - 1},{cell},0,57",
+      text: last_season else """
+        season,holder,allocation_kg,owed_kg
+        {year - 1},{cell},0,57
+        {year - 1},The only one who fishes,0,0
+        """,
     },
     landings: Sheet {
       file: "landings.csv",

@@ -23,6 +23,11 @@ fn add_row(path: Str, row: Str) {
   write_file(path, "{read_file(path) else panic("the example has that file")}{row}\n")
 }
 
+fn add_newcomer(name: Str, group: Str, shares: Int) {
+  add_row("cod/holders.csv", "{name},{group},{shares}")
+  add_row("cod/last_season.csv", "2026,{name},0,0")
+}
+
 fn replace_in(path: Str, from: Str, to: Str) {
   text = read_file(path) else panic("the example has that file")
   expect text.contains(from)
@@ -128,10 +133,8 @@ test "a sheet that's missing or empty isn't taken for one with no rows" with sce
 
 test "too many shares stop the run" with scenarios {
   with_example(() => {
-    add_row(
-      "cod/holders.csv",
-      "Kit,Dunn,90000000000\nLou,{each("Dunn", "Skerry Family")},90000000000",
-    )
+    add_newcomer("Kit", "Dunn", 90_000_000_000)
+    add_newcomer("Lou", each("Dunn", "Skerry Family"), 90_000_000_000)
     expect run_command("summary cod") == refusal(1, "the shares are too large to add up")
   })
 }
@@ -248,7 +251,7 @@ test "a debt isn't written off when its row is lost from the balances" with scen
 test "an awkward name is read back from the balances, and can't run as a formula" with scenarios {
   name = each("=1+1", "'=1", "''=1", "007", "'007", "''007", "'t Hoen", "-x", "Þór", `"A, ""B"""`)
   with_example(() => {
-    add_row("cod/holders.csv", "{name},Dunn,10")
+    add_newcomer(name, "Dunn", 10)
     expect not run_command("balances cod").stdout.contains(",=")
     roll_over(2028)
     expect run_command("balances cod").stderr == ""
@@ -270,7 +273,8 @@ test "statements for an overrun that's carried forward, and for a limited carryo
 test "a holder's own statement never comes with that of someone whose name is like theirs"
     with scenarios {
   with_example(() => {
-    add_row("cod/holders.csv", "Ida Dunn Ltd,Dunn,0\nIda,Dunn,0")
+    add_newcomer("Ida Dunn Ltd", "Dunn", 0)
+    add_newcomer("Ida", "Dunn", 0)
     expect run_command(`statements cod --holder "Ida Dunn"`)
       == CommandResult { stdout: expected_ida }
     expect run_command("statements cod --holder Jon")
@@ -280,7 +284,7 @@ test "a holder's own statement never comes with that of someone whose name is li
 
 test "a holder whose name starts with an apostrophe can get their statement" with scenarios {
   with_example(() => {
-    add_row("cod/holders.csv", "'88 Boats,Dunn,10")
+    add_newcomer("'88 Boats", "Dunn", 10)
     expect printed(`statements cod --holder "'88 Boats"`).lines()[1] == "   Holder: '88 Boats"
   })
 }

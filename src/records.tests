@@ -38,6 +38,7 @@ test "the sheets are joined by name, whatever the case, and put in order" {
     groups: "North,12.5",
     holders: "ann,SOUTH,1",
     factors: "filleted,2.6",
+    last: "2026,Ann,0,0",
     landed: "2026,BO,Filleted,3\n2026,bo,gutted,10.5",
   ).fishery()
   ann = Holder { name: "ann", shares: 1, last: LastSeason { allocation: 0, owed: 0 }, landed: [] }

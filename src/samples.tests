@@ -34,6 +34,8 @@ pub fn Group.shares(self) -> Int { @holders.sum(holder => holder.shares) }
 
 pub fn Sample.holders(self) -> List<Holder> { @groups.flat_map(group => group.holders) }
 
+pub fn Holder.is_newcomer(self) -> Bool { @allocation == 0 and @owed == 0 and @landings.is_empty() }
+
 // The holder's landings, added up for each form that they landed.
 pub fn Holder.totals(self, forms: [Form]) -> List<Landing> {
   forms.filter(form => @landings.any(landing => landing.form == form)).map(form => Landing {
@@ -210,14 +212,15 @@ fn file(name: Str, headings: Str, take rows: List<Text>, edit rng: Rng) -> File 
   File { name, text: "{headings}\n{rows.map(row => "{row}\n").join("")}" }
 }
 
-// The rows are shuffled, a name is in another case wherever it's referred to, and a holder with no
-// past has no row in last_season.csv.
+// The rows are shuffled, a name is in another case wherever it's referred to, and last_season.csv
+// has no rows if no holder has a past.
 pub fn Sample.files(self) -> List<File> {
   var holders = List<Text>(), last_season = List<Text>(), landings = List<Text>()
+  is_first_season = @holders().all(holder => holder.is_newcomer())
   for group in @groups {
     for holder in group.holders {
       holders.push("{holder.name},{group.name.upper_ascii()},{decimal(holder.shares, 8)}")
-      if holder.allocation > 0 or holder.owed > 0 or not holder.landings.is_empty() {
+      if not is_first_season {
         last_season.push(
           "{@year - 1},{holder.name.upper_ascii()},{holder.allocation},{holder.owed}"
         )
