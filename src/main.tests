@@ -248,6 +248,17 @@ test "a debt isn't written off when its row is lost from the balances" with scen
   })
 }
 
+test "a debt isn't written off when its row is lost from a sheet with no totals" with scenarios {
+  with_example(() => {
+    replace_in("cod/landings.csv", "2026,2026-09-16,Ida Dunn,gutted,4100\n", "")
+    replace_in("cod/last_season.csv", "2026,Ida Dunn,0,9400\n", "")
+    expect run_command("balances cod") == refusal(
+      1,
+      `last_season.csv: holder "Ida Dunn" has no row. Without both columns of totals every holder needs one, and a newcomer's has 0 and 0`,
+    )
+  })
+}
+
 test "an awkward name is read back from the balances, and can't run as a formula" with scenarios {
   name = each("=1+1", "'=1", "''=1", "007", "'007", "''007", "'t Hoen", "-x", "Þór", `"A, ""B"""`)
   with_example(() => {
