@@ -98,17 +98,21 @@ fn losses(sheet: Str) -> List<Text> {
   damaged
 }
 
+fn expect_intact_or_refused(damaged: Records, intact: Fishery) {
+  fishery = damaged.fishery() catch problem {
+    expect problem.file == "last_season.csv"
+    return
+  }
+
+  expect fishery == intact
+}
+
 fn expect_losses_noticed(seed: u64) {
   var next = idle_season_after(seed)
   intact = next.fishery()
   for damaged in losses(next.last_season.text) {
     next.last_season.text = damaged
-    fishery = next.fishery() catch problem {
-      expect problem.file == "last_season.csv"
-      continue
-    }
-
-    expect fishery == intact
+    expect_intact_or_refused(next, intact)
   }
 }
 
@@ -120,3 +124,33 @@ test "so are any sample's" (seed: u64) {
   set_time_limit(120s)
   expect_losses_noticed(seed)
 }
+
+// Loses each row in turn from a sheet of several, which has both, either or neither of its totals.
+fn expect_lost_row_noticed(seed: u64) {
+  var next = idle_season_after(seed)
+  intact = next.fishery()
+  lines = next.last_season.text.lines().map(line => "{line}")
+  rows = lines[1..]
+  if rows.size < 2 { return }
+
+  // Under another heading, a column is ignored.
+  for headings in [
+    lines[0],
+    lines[0].replace("total_allocation", "other"),
+    lines[0].replace("total_owed", "other"),
+    lines[0].replace("total", "other"),
+  ] {
+    next.last_season.text = "{headings}\n{rows.join("\n")}"
+    expect next.fishery() == intact
+    for lost in rows {
+      next.last_season.text = "{headings}\n{rows.filter(row => row != lost).join("\n")}"
+      expect_intact_or_refused(next, intact)
+    }
+  }
+}
+
+test "a lost row never costs a debt or an allocation, whichever totals the sheet has" {
+  expect_lost_row_noticed(u64(each(0..20)))
+}
+
+test "nor does it in any sample" (seed: u64) { expect_lost_row_noticed(seed) }

@@ -351,3 +351,38 @@ test "a landing's date is ignored" {
   sheets.landings.text = "date,holder,form,weight_kg,season\n{date},Bo,gutted,10.5,2026"
   expect sheets.fishery() == records().fishery()
 }
+
+test "a newcomer needs a row unless there are both totals, and the first by name is asked for" {
+  (headings, totals) = each(
+    ("", ""),
+    (",total_allocation_kg", ",500"),
+    (",total_owed_kg", ",7"),
+    (",total_allocation_kg,total_owed_kg", ",500,7"),
+  )
+
+  // The order of name isn't that of their rows, their groups, their bytes or their numbers.
+  var sheets =
+    records(groups: "North,5", holders: "H2,North,1\nh10,South,0\nCy,North,1\nann,South,1")
+  sheets.last_season.text = "season,holder,allocation_kg,owed_kg{headings}\n2026,Bo,500,7{totals}"
+  var missing = List<Text>()
+  for name in ["ann", "Cy", "h10", "H2"] {
+    if each(false, true) {
+      missing.push(name)
+    } else {
+      sheets.last_season.text.add("\n2026,{name},0,0{totals}")
+    }
+  }
+
+  if missing.is_empty() or totals == ",500,7" {
+    expect sheets.refusal() == "accepted"
+  } else {
+    expect sheets.refusal().starts_with("last_season.csv: holder \"{missing[0]}\" has no row.")
+  }
+}
+
+test "a missing holder is named even if their landing or a lone total would also stop the run" {
+  (heading, total) = each(("", ""), (",total_allocation_kg", ",500"), (",total_owed_kg", ",7"))
+  var sheets = records(holders: "Cy,South,1")
+  sheets.last_season.text = "season,holder,allocation_kg,owed_kg{heading}\n2026,Cy,0,0{total}"
+  expect sheets.refusal().starts_with(`last_season.csv: holder "Bo" has no row.`)
+}
