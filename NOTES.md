@@ -22,8 +22,6 @@
 8. **Does a debt follow shares that are sold?** It stays with the holder. One who moves all of their
    shares to another company, even in the same group, owes it for ever and has nothing deducted.
    It could be charged to the buyer or the group instead.
-10. **Should last_season.csv have to have totals?** They're optional, so that older and hand-written
-    sheets still work. Without them, a lost row can write off a debt unnoticed.
 
 ## Rules that must always hold
 
@@ -39,6 +37,8 @@
 7. A mistake in the files stops the run, and is never guessed at or skipped.
 8. A landing counts only in opening the season after its own, so it's never charged twice.
 9. A figure of whole kilograms is read as exactly its digits, or refused.
+10. Losing one holder's row from a last_season.csv of several rows never writes off their debt
+    unnoticed while holders.csv lists them.
 
 ## Other rules
 

@@ -135,12 +135,28 @@ fn Records.add_last_season(self, edit accounts: Map<Text, Account>, terms: Terms
     account.has_last_season = true
   })
 
+  check_all_listed(@last_season, accounts)
   check_total(@last_season, "allocation_kg")
   check_total(@last_season, "owed_kg")
 }
 
-// Without this, a holder whose row was lost would pass for a newcomer. A sheet that was written by
-// hand needn't have totals.
+// It takes both totals to tell a newcomer from a holder whose row was lost. Without them, every
+// holder needs a row.
+fn check_all_listed(balances: Sheet, accounts: Map<Text, Account>) {
+  if balances.has_column("total_allocation_kg") and balances.has_column("total_owed_kg") { return }
+
+  is_first_season = accounts.all((_, account) => not account.has_last_season)
+  if is_first_season { return }
+
+  missing = accounts.values().filter(account => not account.has_last_season)
+  if missing.min_by(account => name_key(account.holder.name)) is some(first) {
+    fail balances.problem(
+      "holder \"{first.holder.name}\" has no row. Without both columns of totals every holder needs one, and a newcomer's has 0 and 0"
+    )
+  }
+}
+
+// A total shows that a row was lost or changed. A sheet that was written by hand needn't have one.
 fn check_total(balances: Sheet, column: Str) {
   total_column = "total_{column}"
   if not balances.has_column(total_column) { return }

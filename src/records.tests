@@ -91,8 +91,16 @@ test "every name has to be known" {
     == `landings.csv, line 3: holder "Cy" isn't in holders.csv`
   expect records(landed: "2026,Bo,whole,1").refusal()
     == `landings.csv, line 3: form "whole" isn't in factors.csv`
-  expect records(holders: "Cy,South,1", landed: "2026,Cy,gutted,1").refusal()
-    == `landings.csv, line 3: holder "Cy" isn't in last_season.csv`
+}
+
+test "a holder with landings needs a row in last_season.csv, even where a newcomer doesn't" {
+  var sheets = records(holders: "Cy,South,1")
+  sheets.last_season.text = each(
+    "season,holder,allocation_kg,owed_kg",
+    "season,holder,allocation_kg,owed_kg,total_allocation_kg,total_owed_kg\n2026,Bo,500,7,500,7",
+  )
+  sheets.landings.text = "season,holder,form,weight_kg\n2026,Cy,gutted,1"
+  expect sheets.refusal() == `landings.csv, line 2: holder "Cy" isn't in last_season.csv`
 }
 
 test "balances from another season are refused" {
