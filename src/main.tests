@@ -312,6 +312,79 @@ test "every holder gets a page, which names nobody else" with scenarios {
   })
 }
 
+// A season that's small enough to work out by hand.
+fn with_two_holders(scene: fn()) {
+  with_example(() => {
+    write_file(
+      "cod/season.csv",
+      "season,allowable_catch_kg,reserve_kg,carryover_percent\n2027,100000,25000,10\n",
+    )
+    write_file("cod/groups.csv", "group,cap_percent\nNorth,100\nSouth,100\n")
+    write_file("cod/holders.csv", "holder,group,shares\nAnn,North,2\nBo,South,1\n")
+    write_file("cod/factors.csv", "form,factor\nwhole,1\ngutted,1.25\n")
+    write_file(
+      "cod/last_season.csv",
+      "season,holder,allocation_kg,owed_kg\n2026,Ann,40000,0\n2026,Bo,0,3000\n",
+    )
+    write_file(
+      "cod/landings.csv",
+      "date,holder,form,weight_kg,season\n2026-11-02,Ann,gutted,32000.400,2026\n2027-01-04,Ann,whole,25.000,2026\n",
+    )
+    scene()
+  })
+}
+
+test "a landing counts by its season, and a weight of 25.000 is 25 kg" with scenarios {
+  with_two_holders(() => {
+    expect printed("balances cod").lines()[1..]
+      == ["2027,Ann,50000,0,26,49974,0,71974,0", "2027,Bo,25000,0,3000,22000,0,71974,0"]
+  })
+}
+
+test "one slip in that season stops the run" with scenarios {
+  (file, from, to, problem) = each(
+    ("landings.csv", "25.000,2026", "25,2025", ", line 3: season 2025 isn't the one before 2027"),
+    ("landings.csv", "season", "other", ": there's no season column"),
+    ("season.csv", "25000", "25.000", ", line 2: reserve_kg must be"),
+    ("last_season.csv", "2026,Bo,0,3000\n", "", `: holder "Bo" has no row`),
+  )
+  with_two_holders(() => {
+    replace_in("cod/{file}", from, to)
+    ran = run_command("balances cod")
+    expect ran.exit_code == 1 and ran.stdout == ""
+    expect ran.stderr.starts_with("quota: {file}{problem}")
+  })
+}
+
+test "with both totals and one landing of weight 0, a newcomer joins without a row" with scenarios {
+  with_two_holders(() => {
+    add_row("cod/holders.csv", "Cy,South,2")
+    write_file(
+      "cod/last_season.csv",
+      """
+        season,holder,allocation_kg,owed_kg,total_allocation_kg,total_owed_kg
+        2026,Ann,40000,0,40000,3000
+        2026,Bo,0,3000,40000,3000
+        """,
+    )
+    write_file("cod/landings.csv", "season,holder,form,weight_kg\n2026,Ann,whole,0\n")
+    expect printed("balances cod").lines()[1..] == [
+      "2027,Ann,30000,4000,0,34000,0,76000,0",
+      "2027,Bo,15000,0,3000,12000,0,76000,0",
+      "2027,Cy,30000,0,0,30000,0,76000,0",
+    ]
+  })
+}
+
+test "a first season opens from headings alone" with scenarios {
+  with_two_holders(() => {
+    write_file("cod/last_season.csv", "season,holder,allocation_kg,owed_kg\n")
+    write_file("cod/landings.csv", "season,holder,form,weight_kg\n")
+    expect printed("balances cod").lines()[1..]
+      == ["2027,Ann,50000,0,0,50000,0,75000,0", "2027,Bo,25000,0,0,25000,0,75000,0"]
+  })
+}
+
 fn write_sheets(sample: Sample) {
   for file in sample.files() { write_file("cod/{file.name}", file.text) }
 }
