@@ -2,26 +2,7 @@
 
 ## Open questions about the spec
 
-1. **Is part of a large overrun deducted?** "Carried forward in full" is read as "none of it is
-   written off". All that the holder has this season is deducted, and the whole of the rest is
-   carried forward. The other reading, which deducts nothing unless all of it fits, would let the
-   worst offenders keep fishing.
-2. **Do caps cover carryover?** The spec caps a group's *base* allocation, so they don't. Carryover
-   can take a group's final kilograms above its cap, and the fishery's above the allowable catch.
-   An overrun makes no room under a cap, and what's deducted goes to nobody.
-3. **What if the caps can't hold the catch?** When every group with shares is at its cap, the rest
-   joins the reserve. The run isn't refused.
-4. **What is a cap a percentage of?** Of the whole allowable catch, including the reserve.
-5. **What limits carryover?** A percentage of the holder's final allocation last season.
-6. **Are shares percentages?** They're relative. A holder's part is their shares over all shares, so
-   percentages that add up to 97 are scaled up, and the missing 3 don't go to the reserve.
-7. **Is rounding twice acceptable?** Groups are rounded, and then their holders, so a holder can end
-   up over a kilogram from their exact share. With 100 kg, and groups holding 5 and 1 + 20 + 1
-   shares, the holder of 20 gets 73 for an exact 74.07. Rounding all holders at once would need a
-   rule for a spare kilogram that takes a group over its cap.
-8. **Does a debt follow shares that are sold?** It stays with the holder. One who moves all of their
-   shares to another company, even in the same group, owes it for ever and has nothing deducted.
-   It could be charged to the buyer or the group instead.
+There are none.
 
 ## Rules that must always hold
 
@@ -42,6 +23,21 @@
 
 ## Other rules
 
+- When an overrun is too large, all that the holder has this season is deducted, and the whole of
+  the rest is carried forward.
+- A cap covers only base allocations. Carryover can take a group's final kilograms above its cap,
+  and the fishery's above the allowable catch. An overrun makes no room under a cap, and what's
+  deducted goes to nobody.
+- When every group with shares is at its cap, the rest joins the reserve, and the run isn't refused.
+- A cap is a percentage of the whole allowable catch, including the reserve.
+- The carryover limit is a percentage of the holder's final allocation last season.
+- Shares are relative. A holder's part is their shares over all shares, so percentages that add up
+  to 97 are scaled up, and the missing 3 don't go to the reserve.
+- Groups are rounded, and then their holders, so a holder can end up over a kilogram from their
+  exact share. With 100 kg, and groups holding 5 and 1 + 20 + 1 shares, the holder of 20 gets 73 for
+  an exact 74.07.
+- A debt stays with its holder. One who moves all of their shares to another company, even in the
+  same group, still owes it, and has nothing deducted while they hold none.
 - Names of holders, groups and forms match whatever their case, their invisible characters, the
   spaces at their ends, and the kind and number of spaces between their words.
 - The "order of name" ignores the same things, and goes character by character, so h10 comes before
