@@ -2,7 +2,13 @@
 
 ## Open questions about the spec
 
-There are none.
+1. Should a lease be able to leave an overrun with a holder who has 0 shares? They may not take over
+   debt, but they can lease out kilograms that they've already landed, which has the same effect:
+   the other holder's overrun is cleared, and theirs is carried forward with nothing to deduct it
+   from. The ticket calls that an ordinary overrun, so it's accepted.
+2. Should a holder whose base allocation is 0 or tiny be able to take over debt? The ticket's limit
+   is on 0 shares alone, so one with 0.00000001 shares, or in a group with a cap of 0, can take over
+   any amount. It's carried forward in full, and may never be collected.
 
 ## Rules that must always hold
 
@@ -20,6 +26,11 @@ There are none.
 9. A figure of whole kilograms is read as exactly its digits, or refused.
 10. Losing one holder's row from a last_season.csv of several rows never writes off their debt
     unnoticed while holders.csv lists them.
+11. Transfers never make or lose a kilogram: all holders' balances add up to the same with them as
+    without.
+12. No transfer changes a base allocation or the reserve.
+13. However holders trade, their carryover together never exceeds carryover_percent of last season's
+    allocations together.
 
 ## Other rules
 
@@ -30,21 +41,34 @@ There are none.
   deducted goes to nobody.
 - When every group with shares is at its cap, the rest joins the reserve, and the run isn't refused.
 - A cap is a percentage of the whole allowable catch, including the reserve.
-- The carryover limit is a percentage of the holder's final allocation last season.
+- The carryover limit is a percentage of what the holder held last season: their final allocation,
+  plus leases in, less leases out. Debt that's taken over uses up unused kilograms first, even ones
+  that would have lapsed, and doesn't move that limit.
 - Shares are relative. A holder's part is their shares over all shares, so percentages that add up
   to 97 are scaled up, and the missing 3 don't go to the reserve.
 - Groups are rounded, and then their holders, so a holder can end up over a kilogram from their
   exact share. With 100 kg, and groups holding 5 and 1 + 20 + 1 shares, the holder of 20 gets 73 for
   an exact 74.07.
-- A debt stays with its holder. One who moves all of their shares to another company, even in the
-  same group, still owes it, and has nothing deducted while they hold none.
+- A debt stays with its holder, unless transfers.csv hands it over. One who only moves all of their
+  shares to another company, even in the same group, still owes it, and has nothing deducted while
+  they hold none.
+- The limits on transfers apply to each holder's totals. Nobody holds less than 0, nobody hands over
+  more debt, net, than their overrun with the leases alone, and nobody with 0 shares takes over any,
+  net. A holder who breaks several is told of the first, in that order.
+- A bad row in any sheet is reported before a broken limit. The holder who's named for a limit is
+  the first in order of name in the whole fishery, whatever their group.
+- A holder with any transfer has all four totals and what they held on their statement, even those
+  that are 0 or that cancel out.
+- A transfers.csv with no headings is a mistake, and one that's a link to nothing can't be read.
+  Neither counts as absent.
 - Names of holders, groups and forms match whatever their case, their invisible characters, the
   spaces at their ends, and the kind and number of spaces between their words.
 - The "order of name" ignores the same things, and goes character by character, so h10 comes before
   h2, and Zed before Ása.
 - A name can't be blank, or contain a line break or another control character.
-- In `balances`, a name that a spreadsheet would run as a formula gets a ' before it. So a ' that
-  doesn't follow a word is ignored when names are matched. Other reports print a name as it was typed.
+- In `balances` and `settlement`, a name that a spreadsheet would run as a formula gets a ' before
+  it. So a ' that doesn't follow a word is ignored when names are matched. Other reports print a
+  name as it was typed.
 - A number has no sign, exponent or thousands separator. In a weight, a share, a factor or a
   percentage, too many decimal places are refused, and not rounded, unless the extra ones are zeros.
 - No two columns may have the same heading, even if they're ignored.
@@ -52,17 +76,17 @@ There are none.
 - A cell in an ignored column may have several lines, unless its commas fall just as if it had
   swallowed the end of one row and the start of another. That's refused as a stray quote, and so is
   a heading of several lines in a sheet with no rows.
-- The run stops at the first mistake, names its file and line, and prints nothing else.
+- The run stops at the first mistake, names its file and any line, and prints nothing else.
 - A landing's season column alone says when it counts. Dates are ignored, and two equal rows are two
   landings.
 - A row whose cells are all blank doesn't count as a row.
 - A last_season.csv with a column of totals needs at least one row. A total is digits alone.
-- A holder with landings needs a row in last_season.csv, even if their allocation was 0.
+- A holder with landings or transfers needs a row in last_season.csv, even if their allocation was 0.
 - Every form that's landed needs a factor, including whole fish.
 - A season in which nobody holds shares is refused. A group may have no holders.
-- Holders are settled one by one. One's unused allowance doesn't cover another's overrun, even in
-  the same group. An overrun bears no penalty or interest.
+- Holders are settled one by one. Without a transfer, one's unused allowance doesn't cover another's
+  overrun, even in the same group. An overrun bears no penalty or interest.
 - A holder with 0 shares has no base allocation, but keeps any carryover and any debt.
 - A statement names no other holder or group. It does show the totals of each round.
-- Amounts that 64 bits can't hold are refused: about 92 billion shares in all, or 922 billion
-  kilograms landed by one holder.
+- Amounts that 64 bits can't hold are refused: about 92 billion shares in all, 922 billion
+  kilograms landed by one holder, or 9 billion billion in one of a holder's totals of transfers.
