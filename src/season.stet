@@ -4,7 +4,8 @@ import ./caps { Round, Stake, are_rounds_of, exceeds_cap, is_fair, loses_only_to
 import ./landings { Conversion, Landed }
 import ./rounding { divide, is_rounded_share }
 import ./settlement {
-  LastSeason, Settlement, balance, has_right_working, limits_carryover, repays_overrun,
+  LastSeason, Settlement, balance, debt_taken, has_right_working, held_kg, limits_carryover,
+  repays_overrun,
 }
 import ./units { Kg, Percent, Shares, is_percent_of, percent_of, whole_percent }
 
@@ -47,11 +48,17 @@ spec fn is_settled(allocation: Allocation, holder: Holder, terms: Terms) -> Bool
   allocation.landed.exact.units == landings.exact_units(holder.landed)
     and landings.is_nearest_kg(allocation.landed.kg, holder.landed)
     and has_right_working(
-      allocation.settlement, left, holder.last.allocation, terms.carryover_percent,
+      allocation.settlement,
+      left,
+      held_kg(holder.last),
+      terms.carryover_percent,
     )
     and repays_overrun(allocation.settlement, left, allocation.base)
     and limits_carryover(
-      allocation.settlement.carryover, left, holder.last.allocation, terms.carryover_percent,
+      allocation.settlement.carryover,
+      left,
+      held_kg(holder.last),
+      terms.carryover_percent,
     )
 }
 
@@ -81,8 +88,8 @@ spec fn is_stake_of(stake: Stake, group: Group, terms: Terms) -> Bool {
 // None of the holder's sums can overflow.
 spec fn is_in_range(holder: Holder, terms: Terms) -> Bool {
   landings.exact_units(holder.landed) <= Int.max_value()
-    and holder.last.owed <= 1 << 62
-    and holder.last.allocation + terms.allowable_catch <= Int.max_value()
+    and 0 <= holder.last.owed + debt_taken(holder.last) <= 1 << 62
+    and 0 <= held_kg(holder.last) <= Int.max_value() - terms.allowable_catch
 }
 
 fn Group.stake(self, terms: Terms) -> Stake {

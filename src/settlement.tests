@@ -1,7 +1,13 @@
 // Returns the carryover, the deduction, the overrun carried forward and the final allocation, with
 // a carryover limit of 10%.
-fn outcome(allocation: Kg, landed: Kg, base: Kg, owed: Kg = 0) -> (Int, Int, Int, Int)? {
-  settled = try settle(LastSeason { allocation, owed }, landed, 10, base)
+fn outcome(
+  allocation: Kg,
+  landed: Kg,
+  base: Kg,
+  owed: Kg = 0,
+  transfers: Totals = Totals {},
+) -> (Int, Int, Int, Int)? {
+  settled = try settle(LastSeason { allocation, owed, transfers }, landed, 10, base)
   (settled.carryover, settled.deducted, settled.carried_forward, settled.final)
 }
 
@@ -35,4 +41,37 @@ test "unused allowance repays an old overrun before any is carried over" {
 test "an amount that's too large to hold is refused" {
   expect outcome(allocation: 0, landed: 1, base: 0, owed: Int.max_value()) is none
   expect outcome(allocation: 10, landed: 0, base: Int.max_value()) is none
+}
+
+test "what's held takes the allocation's place, in the carryover limit too" {
+  (lessee, lessor) = (Totals { leased_in: 509 }, Totals { leased_out: 509 })
+  expect outcome(allocation: 1000, landed: 1200, base: 500, transfers: lessee) == (150, 0, 0, 650)
+  expect outcome(allocation: 1000, landed: 0, base: 500, transfers: lessor) == (49, 0, 0, 549)
+}
+
+test "one who leases out and then lands too much has an ordinary overrun" {
+  transfers = Totals { leased_out: 700 }
+  expect outcome(allocation: 1000, landed: 900, base: 500, transfers: transfers) == (0, 500, 100, 0)
+}
+
+test "debt that's taken over uses up unused kilograms first, and doesn't move the limit" {
+  (debt_in, expected) =
+    each((300, (100, 0, 0, 600)), (370, (30, 0, 0, 530)), (450, (0, 50, 0, 450)))
+  transfers = Totals { debt_in }
+  expect outcome(allocation: 1000, landed: 600, base: 500, transfers: transfers) is some(got)
+    and got == expected
+}
+
+test "debt that's handed over is no longer owed" {
+  transfers = Totals { debt_out: 315 }
+  expect outcome(allocation: 0, landed: 20, base: 0, owed: 300, transfers: transfers)
+    == (0, 0, 5, 0)
+}
+
+test "vast transfers that cancel out are settled, and others that are too large are refused" {
+  most = Int.max_value()
+  round_trip = Totals { leased_in: most, leased_out: most, debt_in: most, debt_out: most }
+  expect outcome(allocation: 1000, landed: 940, base: 500, transfers: round_trip) == (60, 0, 0, 560)
+  too_much = each(Totals { leased_in: most }, Totals { debt_in: most })
+  expect outcome(allocation: 1, landed: 1, base: 0, transfers: too_much) is none
 }
