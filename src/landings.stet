@@ -42,6 +42,10 @@ pub spec fn is_nearest_kg(kg: Int, landed: [Landed]) -> Bool {
   0 < 2 * error + whole_weight_units_per_kg <= 2 * whole_weight_units_per_kg
 }
 
+pub spec fn nearest_kg(landed: [Landed]) -> Int {
+  (exact_units(landed) + whole_weight_units_per_kg / 2).floor_div(whole_weight_units_per_kg)
+}
+
 // Adds the forms up exactly and rounds once, so that splitting a catch across many landings gains
 // and loses nothing. Returns none if the total is too large to hold.
 pub fn convert(landed: [Landed]) -> Conversion? {

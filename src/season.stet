@@ -2,10 +2,11 @@
 // holder's last season against their share.
 import ./caps { Round, Stake, are_rounds_of, exceeds_cap, is_fair, loses_only_to_own_cap }
 import ./landings { Conversion, Landed }
+import ./names { name_key }
 import ./rounding { divide, is_rounded_share }
 import ./settlement {
-  LastSeason, Settlement, balance, debt_taken, has_right_working, held_kg, limits_carryover,
-  repays_overrun,
+  Excess, LastSeason, Settlement, balance, debt_taken, has_right_working, held_kg, is_within_limits,
+  limits_carryover, repays_overrun,
 }
 import ./units { Kg, Percent, Shares, is_percent_of, percent_of, whole_percent }
 
@@ -35,6 +36,19 @@ TooLarge is Shown {
     match self {
       :shares => "the shares are too large to add up"
       :holder(name) => "the kilograms of holder \"{name}\" are too large to add up"
+    }
+  }
+}
+
+pub data BrokenLimit { holder: Text, excess: Excess }
+
+BrokenLimit is Shown {
+  fn text(self) -> Text {
+    "holder \"{@holder}\" " + match @excess {
+      :leased_out(kg) => "leases out {kg} kg more than their allocation and their leases in"
+      :debt_out(kg) => "hands over {kg} kg more debt than their overrun and the debt they take over"
+      :debt_in_without_shares(kg) =>
+        "has 0 shares, but takes over {kg} kg more debt than they hand over"
     }
   }
 }
@@ -88,8 +102,16 @@ spec fn is_stake_of(stake: Stake, group: Group, terms: Terms) -> Bool {
 // None of the holder's sums can overflow.
 spec fn is_in_range(holder: Holder, terms: Terms) -> Bool {
   landings.exact_units(holder.landed) <= Int.max_value()
-    and 0 <= holder.last.owed + debt_taken(holder.last) <= 1 << 62
-    and 0 <= held_kg(holder.last) <= Int.max_value() - terms.allowable_catch
+    and holder.last.owed + debt_taken(holder.last) <= 1 << 62
+    and held_kg(holder.last) + terms.allowable_catch <= Int.max_value()
+}
+
+spec fn keeps_limits(holder: Holder) -> Bool {
+  is_within_limits(holder.last, landings.nearest_kg(holder.landed), holder.shares)
+}
+
+spec fn can_be_settled(holder: Holder, terms: Terms) -> Bool {
+  is_in_range(holder, terms) and keeps_limits(holder)
 }
 
 fn Group.stake(self, terms: Terms) -> Stake {
@@ -104,7 +126,7 @@ fn Group.stake(self, terms: Terms) -> Stake {
 }
 
 fn Holder.allocate(self, base: Kg, terms: Terms) -> Allocation {
-  claim if base <= terms.allowable_catch and is_in_range(self, terms) { succeeds }
+  claim if base <= terms.allowable_catch and can_be_settled(self, terms) { succeeds }
   claim if succeeds { result.base == base and is_settled(result, self, terms) }
 
   landed = landings.convert(@landed) else fail TooLarge.holder(@name)
@@ -115,7 +137,7 @@ fn Holder.allocate(self, base: Kg, terms: Terms) -> Allocation {
 
 fn Group.allocate(self, stake: Stake, base: Kg, terms: Terms) -> GroupAllocation {
   proved require base == 0 or shares_of(self) > 0
-  claim if base <= terms.allowable_catch and @holders.all(holder => is_in_range(holder, terms)) {
+  claim if base <= terms.allowable_catch and @holders.all(holder => can_be_settled(holder, terms)) {
     succeeds
   }
 
@@ -149,14 +171,44 @@ fn Fishery.has_too_many_shares(self) -> Bool {
   false
 }
 
+// Returns the limit that's broken by the first holder in order of name, whatever their group.
+fn Fishery.broken_limit(self) -> BrokenLimit? {
+  claim if @groups.all(group => group.holders.all(holder => is_in_range(holder, @terms))) {
+    succeeds
+  }
+
+  claim if succeeds {
+    (result is none) == @groups.all(group => group.holders.all(holder => keeps_limits(holder)))
+  }
+
+  var broken = List<BrokenLimit>()
+  for g, group in @groups {
+    invariant broken.is_empty()
+      == @groups[..g].all(done => done.holders.all(holder => keeps_limits(holder)))
+
+    spec was_empty = broken.is_empty()
+    for h, holder in group.holders {
+      invariant broken.is_empty()
+        == (was_empty and group.holders[..h].all(done => keeps_limits(done)))
+
+      landed = landings.convert(holder.landed) else fail TooLarge.holder(holder.name)
+      if holder.last.excess(landed.kg, holder.shares) is some(excess) {
+        broken.push(BrokenLimit { holder: holder.name, excess })
+      }
+    }
+  }
+
+  broken.min_by(each => name_key(each.holder))
+}
+
 pub fn Fishery.open(self) -> Opening {
   claim terminates
   claim never panics
   claim if succeeds { result.groups.size == @groups.size }
 
-  // A season is refused only for amounts that are too large to hold.
+  // A season is refused only for a broken limit, or for amounts that are too large to hold.
   claim if @groups.sum(group => shares_of(group)) <= Int.max_value()
-      and @groups.all(group => group.holders.all(holder => is_in_range(holder, @terms))) {
+      and @groups.all(group => group.holders.all(holder => can_be_settled(holder, @terms))) {
     succeeds
   }
 
@@ -221,7 +273,13 @@ pub fn Fishery.open(self) -> Opening {
     every i, group in @groups { is_allocated(result.groups[i], group, @terms) }
   }
 
+  // No season opens with a broken limit on transfers.
+  claim if succeeds {
+    @groups.all(group => group.holders.all(holder => keeps_limits(holder)))
+  }
+
   if @has_too_many_shares() { fail TooLarge.shares }
+  if @broken_limit() is some(broken) { fail broken }
 
   stakes = @groups.map(group => group.stake(@terms))
   sharing = caps.share_out(@terms.allowable_catch - @terms.reserve, stakes)

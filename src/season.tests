@@ -1,3 +1,5 @@
+import ./transfers { Totals }
+
 const terms = Terms { year: 2027, allowable_catch: 1000, reserve: 100, carryover_percent: 10 }
 
 fn holder(shares: Shares, allocation: Kg = 0, gutted: landings.Weight = 0) -> Holder {
@@ -46,6 +48,35 @@ test "amounts that are too large to hold are refused" {
     terms,
     groups: [group(50, [holder(1, gutted: 900_000_000_000)])],
   }.open() fails :holder("Ann")
+}
+
+fn trader(name: Str, transfers: Totals, shares: Shares = 1) -> Holder {
+  Holder { name, shares, last: LastSeason { allocation: 10, owed: 0, transfers }, landed: [] }
+}
+
+fn refusal(take groups: List<Group>) -> Text {
+  _ = Fishery { terms, groups }.open() catch BrokenLimit(broken) { return broken.text() }
+  "accepted"
+}
+
+test "the first holder by name who breaks a limit is named, whatever the group or the limit" {
+  zed = trader("Zed", Totals { leased_out: 11 })
+  h2 = trader("H2", Totals { debt_out: 2 })
+  h10 = trader("h10", Totals { debt_in: 3 }, shares: 0)
+  expect refusal([group(50, [holder(1), zed])])
+    == `holder "Zed" leases out 1 kg more than their allocation and their leases in`
+  expect refusal([group(50, [holder(1), zed]), group(50, [h2])])
+    == `holder "H2" hands over 2 kg more debt than their overrun and the debt they take over`
+  expect refusal([group(50, [h2]), group(50, [h10, zed])])
+    == `holder "h10" has 0 shares, but takes over 3 kg more debt than they hand over`
+}
+
+test "the debt that can be handed over comes from the rounded whole weight" {
+  var seller = trader("Ida", Totals { debt_out: 1 })
+  seller.landed = [Landed { form: "gutted", weight: 8.4, factor: 1.25 }]
+  expect refusal([group(50, [seller])]) == "accepted"
+  seller.landed[0].weight = 8.399
+  expect refusal([group(50, [seller])]).starts_with(`holder "Ida" hands over 1 kg more`)
 }
 
 test "no fishery makes it panic" (fishery: Fishery) {

@@ -1,6 +1,6 @@
 // Settles a holder's last season, and applies the outcome to this season's base allocation.
 import ./transfers { Totals }
-import ./units { Kg, Percent, is_percent_of, percent_of, whole_percent }
+import ./units { Kg, Percent, Shares, is_percent_of, percent_of, whole_percent }
 
 // `owed` is what was still left of earlier overruns once `allocation` had been issued. Both are as
 // they were before any transfer.
@@ -61,8 +61,48 @@ fn LastSeason.held(self) -> i128 {
   i128(@allocation) + @transfers.leased_in - @transfers.leased_out
 }
 
+// A limit on a holder's transfers that they broke, and by how many kilograms.
+pub type Excess = leased_out(i128) | debt_out(i128) | debt_in_without_shares(i128)
+
+spec fn overrun_with_leases_alone(last: LastSeason, landed: Int) -> Int {
+  max(landed + last.owed - held_kg(last), 0)
+}
+
+pub spec fn is_within_limits(last: LastSeason, landed: Int, shares: Shares) -> Bool {
+  held_kg(last) >= 0
+    and -debt_taken(last) <= overrun_with_leases_alone(last, landed)
+    and (shares > 0 or debt_taken(last) <= 0)
+}
+
+// Returns the first limit that the holder's transfers break. `shares` is what they have now.
+pub fn LastSeason.excess(self, landed: Kg, shares: Shares) -> Excess? {
+  claim (result is none) == is_within_limits(self, landed, shares)
+  claim if result is some(excess) {
+    match excess {
+      :leased_out(kg) => kg > 0 and kg == -held_kg(self)
+      :debt_out(kg) => kg > 0 and kg == -debt_taken(self) - overrun_with_leases_alone(self, landed)
+      :debt_in_without_shares(kg) => kg > 0 and kg == debt_taken(self) and shares == 0
+    }
+  }
+
+  // Nobody gains unused kilograms by handing over a debt that they don't have.
+  claim if result is none {
+    balance(self, landed) <= max(held_kg(self) - landed - @owed, 0)
+  }
+
+  held = @held()
+  if held < 0 { return :leased_out(-held) }
+
+  handed_over = i128(@transfers.debt_out) - @transfers.debt_in
+  overrun = max(i128(landed) + @owed - held, 0)
+  if handed_over > overrun { return :debt_out(handed_over - overrun) }
+  if shares == 0 and handed_over < 0 { return :debt_in_without_shares(-handed_over) }
+
+  none
+}
+
 // `landed` is in kilograms of whole fish. Returns none if an amount is too large to hold, or if the
-// holder passed on more quota or debt than there was.
+// holder passed on more quota or debt than there was, which `excess` rules out.
 pub fn settle(last: LastSeason, landed: Kg, carryover_percent: Percent, base: Kg) -> Settlement? {
   claim if 0 <= landed + last.owed + debt_taken(last) <= Int.max_value()
       and 0 <= held_kg(last) <= Int.max_value() - base {
