@@ -5,6 +5,7 @@ import ./samples { Form, Group, Holder, Landing, Sample }
 import ./season { Fishery }
 import ./statement
 import ./summary
+import ./transfers { Totals }
 
 // What the groups that weren't yet held had between them in one round.
 pub data Round { kg: Int, shares: Int }
@@ -12,6 +13,7 @@ pub data Round { kg: Int, shares: Int }
 pub data Account {
   holder: Holder,
   landed: Int,
+  held: Int,
   overrun: Int,
   unused: Int,
   limit: Int,
@@ -88,16 +90,18 @@ fn hand_on(pool: Int, shares: [Int], caps: [Int]) -> (List<Round>, List<Int>, Li
   (rounds, round_all(amounts, denominator), held_in)
 }
 
-fn account(holder: Holder, base: Int, carryover_limit: Int) -> Account {
-  exact = holder.landings.sum(landing => landing.grams * landing.form.factor)
-  landed = (exact + 5_000_000) / 10_000_000
-  left = holder.allocation - holder.owed - landed
-  limit = holder.allocation * carryover_limit / 1_000_000
+fn account(holder: Holder, base: Int, sample: Sample) -> Account {
+  landed = holder.landed_kg()
+  held = holder.allocation + sample.received("lease", holder) - sample.given("lease", holder)
+  left =
+    held - landed - holder.owed - sample.received("debt", holder) + sample.given("debt", holder)
+  limit = held * sample.carryover / 1_000_000
   net = base + min(left, limit)
   final = max(net, 0)
   Account {
     holder,
     landed,
+    held,
     overrun: max(-left, 0),
     unused: max(left, 0),
     limit,
@@ -116,8 +120,7 @@ pub fn modeled(sample: Sample) -> Outcome {
   var groups = List<GroupOutcome>()
   for g, group in sample.groups {
     bases = round_all(group.holders.map(holder => i128(kg[g]) * holder.shares), max(shares[g], 1))
-    accounts =
-      List.filled_by(bases.size, h => account(group.holders[h], bases[h], sample.carryover))
+    accounts = List.filled_by(bases.size, h => account(group.holders[h], bases[h], sample))
     groups.push(GroupOutcome { group, cap: caps[g], kg: kg[g], held_in: held_in[g], accounts })
   }
 
@@ -208,7 +211,66 @@ test "the fixed samples reach the rare cases" {
   expect accounts.any(each => each.overrun == 1) and accounts.any(each => each.unused == 1)
 }
 
-test "no fishery makes a report panic" (fishery: Fishery) {
+test "with transfers too, every holder gets what the model gives" (seed: u64) {
+  expect_as_modeled(samples.draw_with_transfers(seed))
+}
+
+// This takes nothing from the model, and compares the season with what it would have been.
+fn expect_harmless_transfers(sample: Sample) {
+  [traded, plain] = [sample, Sample { ..sample, transfers: [] }].map(each => each.fishery().open())
+    else panic("there are two")
+  [after, before] = [traded, plain].map(opening => opening.groups.flat_map(group => group.holders))
+    else panic("there are two")
+  expect after.sum(each => each.settlement.unused - each.settlement.overrun)
+    == before.sum(each => each.settlement.unused - each.settlement.overrun)
+  expect after.map(each => each.base) == before.map(each => each.base)
+  expect traded.reserve == plain.reserve
+  expect after.sum(each => each.settlement.carryover) * 1_000_000
+    <= sample.holders().sum(holder => holder.allocation) * sample.carryover
+}
+
+test "transfers keep the sum of the balances, the bases, the reserve and the limit on all carryover" {
+  expect_harmless_transfers(samples.draw_with_transfers(u64(each(0..samples.fixed_seeds))))
+}
+
+test "so do any sample's transfers" (seed: u64) {
+  expect_harmless_transfers(samples.draw_with_transfers(seed))
+}
+
+test "the fixed samples reach the rare cases of transfers" {
+  var reached = Set<Text>()
+  for seed in 0..samples.fixed_seeds {
+    sample = samples.draw_with_transfers(u64(seed))
+    for each in modeled(sample).accounts() {
+      holder = each.holder
+      (taken, handed) = (sample.received("debt", holder), sample.given("debt", holder))
+      leased_out = sample.given("lease", holder)
+      if holder.allocation > 0 and each.held == 0 { reached.add("leases out everything") }
+      if leased_out > holder.allocation { reached.add("passes on a lease") }
+      if holder.shares == 0 and taken > 0 { reached.add("passes on a debt, with no shares") }
+      if handed > taken and each.overrun == 0 { reached.add("hands over all of an overrun") }
+      if handed > taken and each.overrun > 0 { reached.add("hands over some") }
+      if taken > handed and each.carryover > 0 { reached.add("takes over less than was unused") }
+      if taken > handed and each.owed > 0 { reached.add("takes over more than can be deducted") }
+      if each.carryover > holder.allocation { reached.add("carries over what was leased") }
+    }
+  }
+
+  expect reached.size == 8
+}
+
+// Most generated transfers break a limit, so each fishery is tried without them as well.
+test "no fishery makes a report panic" (generated: Fishery) {
+  var fishery = copy generated
+  expect_no_panic(fishery)
+  for edit group in fishery.groups {
+    for edit holder in group.holders { holder.last.transfers = Totals {} }
+  }
+
+  expect_no_panic(fishery)
+}
+
+fn expect_no_panic(fishery: Fishery) {
   opening = fishery.open() catch _ { return }
   _ = summary.summary(fishery, opening)
   _ = balances.balances(fishery, opening)

@@ -6,6 +6,7 @@ import ./records { Records }
 import ./season
 import ./settlement { LastSeason }
 import ./sheet { Sheet }
+import ./transfers { Totals }
 import ./units { AnyPercent, AnyShares }
 
 // `factor` is in ten-thousandths.
@@ -19,6 +20,9 @@ pub data Holder { name: Text, shares: Int, allocation: Int, owed: Int, landings:
 // `cap` is in millionths of the allowable catch.
 pub data Group { name: Text, cap: Int, holders: List<Holder> }
 
+// `kind` is "lease" or "debt", and `from` and `to` are holders' names.
+pub data Transfer { kind: Text, from: Text, to: Text, kg: Int }
+
 // `carryover` is in millionths. The forms, the groups and each group's holders are in order of
 // name.
 pub data Sample {
@@ -28,6 +32,7 @@ pub data Sample {
   carryover: Int,
   forms: List<Form>,
   groups: List<Group>,
+  transfers: List<Transfer> = [],
 }
 
 pub fn Group.shares(self) -> Int { @holders.sum(holder => holder.shares) }
@@ -42,6 +47,18 @@ pub fn Holder.totals(self, forms: [Form]) -> List<Landing> {
     form,
     grams: @landings.filter(landing => landing.form == form).sum(landing => landing.grams),
   })
+}
+
+pub fn Holder.landed_kg(self) -> Int {
+  (@landings.sum(landing => landing.grams * landing.form.factor) + 5_000_000) / 10_000_000
+}
+
+pub fn Sample.received(self, kind: Str, holder: Holder) -> Int {
+  @transfers.filter(each => each.kind == kind and each.to == holder.name).sum(each => each.kg)
+}
+
+pub fn Sample.given(self, kind: Str, holder: Holder) -> Int {
+  @transfers.filter(each => each.kind == kind and each.from == holder.name).sum(each => each.kg)
 }
 
 // The sample in the program's own types.
@@ -59,7 +76,16 @@ pub fn Sample.fishery(self) -> season.Fishery {
       holders: group.holders.map(holder => season.Holder {
         name: holder.name,
         shares: AnyShares.units(holder.shares),
-        last: LastSeason { allocation: holder.allocation, owed: holder.owed },
+        last: LastSeason {
+          allocation: holder.allocation,
+          owed: holder.owed,
+          transfers: Totals {
+            leased_in: @received("lease", holder),
+            leased_out: @given("lease", holder),
+            debt_in: @received("debt", holder),
+            debt_out: @given("debt", holder),
+          },
+        },
         landed: holder.totals(@forms).map(total => Landed {
           form: total.form.name,
           weight: AnyWeight.units(total.grams),
@@ -176,6 +202,49 @@ pub fn draw(seed: u64) -> Sample {
   sample.mark_if_idle()
   if rng.chance(0.3) { sample.stagger_caps(edit rng) }
 
+  sample
+}
+
+// A transfer of nothing, or from a holder to themselves, is left out.
+fn Sample.add_transfer(edit self, kind: Str, from: Holder, to: Holder, kg: Int) {
+  if kg > 0 and from.name != to.name {
+    @transfers.push(Transfer { kind, from: from.name, to: to.name, kg })
+  }
+}
+
+// Draws transfers that keep to the limits, and often reach them. Each goes through a third holder,
+// who may be one of the other two, and some come all the way back.
+pub fn Sample.trade(edit self, edit rng: Rng) {
+  @transfers = []
+  holders = @holders()
+  if holders.all(holder => holder.is_newcomer()) { return }
+
+  for kind in ["lease", "debt"] {
+    for _ in 0..rng.below(holders.size + 2) {
+      [from, through, to] =
+        List.filled_by(3, _ => copy holders[rng.below(holders.size)]) else panic("there are three")
+      held = from.allocation + @received("lease", from) - @given("lease", from)
+      overrun = max(from.landed_kg() + from.owed - held, 0)
+      most = if from.name == to.name {
+        @allowable_catch
+      } else if kind == "lease" {
+        held
+      } else if to.shares > 0 {
+        overrun + @received("debt", from) - @given("debt", from)
+      } else {
+        0
+      }
+
+      kg = amount(edit rng, most)
+      @add_transfer(kind, from, through, kg)
+      @add_transfer(kind, through, to, kg)
+    }
+  }
+}
+
+pub fn draw_with_transfers(seed: u64) -> Sample {
+  var sample = draw(seed), rng = random.new(~seed)
+  sample.trade(edit rng)
   sample
 }
 
