@@ -109,19 +109,38 @@ fn Page.landings(edit self, sample: Sample, account: Account) -> Text {
   @rounds(exact, account.landed, up: ", to the nearest", down: ", to the nearest")
 }
 
+// Returns what the holder held.
+fn Page.leases(edit self, sample: Sample, account: Account, allocation: Str) -> Text {
+  leased_in = @gives("Leased in", sample.received("lease", account.holder))
+  leased_out = @gives("Leased out", sample.given("lease", account.holder))
+  @works_out("Held", "{allocation} + {leased_in} - {leased_out}")
+}
+
 // Returns the overrun if there's one, and otherwise the carryover.
 fn Page.settlement(edit self, sample: Sample, account: Account, landed: Str) -> Text {
   @says("2. Settling last season")
   allocation = @gives("Last season's allocation", account.holder.allocation)
+  name = account.holder.name
+  has_transfers = sample.transfers.any(each => each.from == name or each.to == name)
+  held = if has_transfers { @leases(sample, account, allocation) } else { allocation }
   owed = @gives("Owed from earlier overruns", account.holder.owed)
-  if account.overrun > 0 {
-    return @works_out("Overrun", "{landed} + {owed} - {allocation}")
+  (overrun_sum, unused_sum) = if has_transfers {
+    taken = @gives("Debt taken over", sample.received("debt", account.holder))
+    handed = @gives("Debt handed over", sample.given("debt", account.holder))
+    (
+      "{landed} + {owed} + {taken} - {handed} - {held}",
+      "{held} + {handed} - {taken} - {owed} - {landed}",
+    )
+  } else {
+    ("{landed} + {owed} - {held}", "{held} - {owed} - {landed}")
   }
 
-  unused = @works_out("Unused", "{allocation} - {owed} - {landed}")
+  if account.overrun > 0 { return @works_out("Overrun", overrun_sum) }
+
+  unused = @works_out("Unused", unused_sum)
   if account.unused == 0 { return unused }
 
-  exact = @works_out("Carryover limit", "{allocation} x {shown(sample.carryover, 4)}%")
+  exact = @works_out("Carryover limit", "{held} x {shown(sample.carryover, 4)}%")
   _ = @rounds(exact, account.limit)
   carryover = @gives("Carryover, the smaller of the two", min(account.unused, account.limit))
   _ = @works_out("Lapsed", "{unused} - {carryover}")
@@ -214,10 +233,18 @@ pub fn audit_all(statements: [Text], sample: Sample) {
   }
 }
 
-test "every statement's sums are right, and lead to what the model gives" (small: SmallFishery) {
-  fishery = small.sample().fishery()
+fn audit_season(sample: Sample) {
+  fishery = sample.fishery()
   opening = fishery.open()
   statements =
     fishery.entries(opening).map(entry => statement.statement(entry, fishery.terms, opening))
-  audit_all(statements, small.sample())
+  audit_all(statements, sample)
+}
+
+test "every statement's sums are right, and lead to what the model gives" (small: SmallFishery) {
+  audit_season(small.sample())
+}
+
+test "so they are with transfers, which only their own holders' statements show" (seed: u64) {
+  audit_season(samples.draw_with_transfers(seed))
 }

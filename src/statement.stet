@@ -1,6 +1,7 @@
 // A holder's statement, which has all the figures that they need to redo the sums.
 import ./landings
 import ./season { Entry, Opening, Terms }
+import ./transfers { Totals }
 import ./units { Kg, Percent, Shares, whole_percent }
 
 // An amount before it's rounded, as a fraction of kilograms.
@@ -64,7 +65,8 @@ fn landing_lines(entry: Entry) -> List<Text> {
   lines
 }
 
-fn settlement_lines(entry: Entry, terms: Terms) -> List<Text> {
+// The working of the overrun or the unused kilograms, for a holder with no transfers.
+fn balance_lines(entry: Entry) -> List<Text> {
   last = entry.holder.last
   settled = entry.allocation.settlement
   (allocation, owed, landed) = (
@@ -72,19 +74,57 @@ fn settlement_lines(entry: Entry, terms: Terms) -> List<Text> {
     last.owed.with_commas(),
     entry.allocation.landed.kg.with_commas(),
   )
-  var lines: List<Text> = [
+  [
     "Last season's allocation: {allocation} kg",
     "Owed from earlier overruns: {owed} kg",
+    if settled.overrun > 0 {
+      "Overrun: {landed} + {owed} - {allocation} = {kg(settled.overrun)}"
+    } else {
+      "Unused: {allocation} - {owed} - {landed} = {kg(settled.unused)}"
+    },
   ]
-  if settled.overrun > 0 {
-    return lines + ["Overrun: {landed} + {owed} - {allocation} = {kg(settled.overrun)}"]
-  }
+}
 
-  lines.push("Unused: {allocation} - {owed} - {landed} = {kg(settled.unused)}")
+// Only totals are shown, so that nothing points to another holder.
+fn balance_lines_with_transfers(entry: Entry) -> List<Text> {
+  last = entry.holder.last
+  settled = entry.allocation.settlement
+  (allocation, held, owed, landed) = (
+    last.allocation.with_commas(),
+    settled.held.with_commas(),
+    last.owed.with_commas(),
+    entry.allocation.landed.kg.with_commas(),
+  )
+  (leased_in, leased_out, debt_in, debt_out) = (
+    last.transfers.leased_in.with_commas(),
+    last.transfers.leased_out.with_commas(),
+    last.transfers.debt_in.with_commas(),
+    last.transfers.debt_out.with_commas(),
+  )
+  [
+    "Last season's allocation: {allocation} kg",
+    "Leased in: {leased_in} kg",
+    "Leased out: {leased_out} kg",
+    "Held: {allocation} + {leased_in} - {leased_out} = {held} kg",
+    "Owed from earlier overruns: {owed} kg",
+    "Debt taken over: {debt_in} kg",
+    "Debt handed over: {debt_out} kg",
+    if settled.overrun > 0 {
+      "Overrun: {landed} + {owed} + {debt_in} - {debt_out} - {held} = {kg(settled.overrun)}"
+    } else {
+      "Unused: {held} + {debt_out} - {debt_in} - {owed} - {landed} = {kg(settled.unused)}"
+    },
+  ]
+}
+
+fn settlement_lines(entry: Entry, terms: Terms) -> List<Text> {
+  settled = entry.allocation.settlement
+  has_transfers = entry.holder.last.transfers != Totals {}
+  var lines = if has_transfers { balance_lines_with_transfers(entry) } else { balance_lines(entry) }
   if settled.unused > 0 {
     lines += limit_lines(
       "Carryover limit",
-      last.allocation,
+      settled.held,
       terms.carryover_percent,
       settled.carryover_limit,
     )
