@@ -11,7 +11,8 @@ import ./statement
 import ./summary
 
 // Turns an allowable catch into whole-kilogram allocations. FOLDER holds season.csv, groups.csv,
-// holders.csv, factors.csv, last_season.csv and landings.csv, and is never changed.
+// holders.csv, factors.csv, last_season.csv, landings.csv and any transfers.csv, and is never
+// changed.
 type Command =
   | summary(folder: cli.File)  // show the reserve, and every group's and holder's kilograms
   | balances(folder: cli.File)  // print the allocations as CSV, for next season's last_season.csv
@@ -30,6 +31,11 @@ fn read_sheet(folder: Path, file: Str) -> Sheet {
   Sheet { file, text: io.read_text("{folder}/{file}") }
 }
 
+// A link to nothing is there and can't be read, though reading it would say that it's missing.
+fn read_optional_sheet(folder: Path, file: Str) -> Sheet? {
+  if io.exists("{folder}/{file}") { read_sheet(folder, file) } else { none }
+}
+
 fn read_fishery(folder: Path) -> season.Fishery {
   Records {
     season: read_sheet(folder, "season.csv"),
@@ -38,6 +44,7 @@ fn read_fishery(folder: Path) -> season.Fishery {
     factors: read_sheet(folder, "factors.csv"),
     last_season: read_sheet(folder, "last_season.csv"),
     landings: read_sheet(folder, "landings.csv"),
+    transfers: read_optional_sheet(folder, "transfers.csv"),
   }.fishery()
 }
 

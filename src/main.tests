@@ -385,6 +385,50 @@ test "a first season opens from headings alone" with scenarios {
   })
 }
 
+fn write_transfers(rows: [Str]) {
+  write_file("cod/transfers.csv", "season,kind,from_holder,to_holder,amount_kg\n{rows.join("\n")}")
+}
+
+test "a lease clears an overrun, and no other holder's statement changes" with scenarios {
+  with_example(() => {
+    write_transfers(["2026,lease,Fulmar Boats,Cormorant Ltd,10000"])
+    expect printed(`statements cod --holder "Cormorant Ltd"`).contains("""
+      2. Settling last season
+         Last season's allocation: 181,500 kg
+         Leased in: 10,000 kg
+         Leased out: 0 kg
+         Held: 181,500 + 10,000 - 0 = 191,500 kg
+         Owed from earlier overruns: 0 kg
+         Debt taken over: 0 kg
+         Debt handed over: 0 kg
+         Unused: 191,500 + 0 - 0 - 0 - 188,189 = 3,311 kg
+         Carryover limit: 191,500 x 10% = 19,150 kg
+      """)
+    expect printed("balances cod").contains("\n2027,Fulmar Boats,162055,14800,0,176855,0,")
+    expect printed(`statements cod --holder "Ida Dunn"`) == expected_ida
+  })
+}
+
+test "last year's transfers don't count again" with scenarios {
+  with_example(() => {
+    write_transfers(["2026,lease,Fulmar Boats,Cormorant Ltd,10000"])
+    roll_over(2028)
+    expect run_command("balances cod")
+      == refusal(1, "transfers.csv, line 2: season 2026 isn't the one before 2028")
+  })
+}
+
+test "a transfers.csv that's empty or can't be read isn't taken for an absent one" with scenarios {
+  with_example(() => {
+    write_file("cod/transfers.csv", "")
+    expect run_command("balances cod") == refusal(1, "transfers.csv: there's no season column")
+    write_file("cod/transfers.csv", [u8(0xff)])
+    ran = run_command("balances cod")
+    expect ran.exit_code == 2 and ran.stdout == ""
+    expect ran.stderr.starts_with("quota: cod/transfers.csv: ")
+  })
+}
+
 fn write_sheets(sample: Sample) {
   for file in sample.files() { write_file("cod/{file.name}", file.text) }
 }
@@ -398,8 +442,9 @@ fn printed(command: Str) -> Text {
 
 // Runs four seasons, as the office would: each one's printed balances are the next one's
 // last_season.csv. The samples go on from the model's figures, and not from those balances.
-fn run_seasons(take sample: Sample, seed: u64, check: fn(Sample, Text)) {
+fn run_seasons(take sample: Sample, seed: u64, has_transfers: Bool, check: fn(Sample, Text)) {
   var rng = random.new(seed)
+  if has_transfers { sample.trade(edit rng) }
   write_sheets(sample)
   for _ in 0..4 {
     sheet = printed("balances cod")
@@ -414,13 +459,14 @@ fn run_seasons(take sample: Sample, seed: u64, check: fn(Sample, Text)) {
     }
 
     sample.move_on(edit rng)
+    if has_transfers { sample.trade(edit rng) }
     write_sheets(sample)
     write_file("cod/last_season.csv", sheet)
   }
 }
 
-fn expect_modeled_balances(seed: u64) {
-  run_seasons(samples.draw(seed), seed, (sample, sheet) => {
+fn expect_modeled_balances(seed: u64, has_transfers: Bool = false) {
+  run_seasons(samples.draw(seed), seed, has_transfers, (sample, sheet) => {
     accounts = modeled(sample).accounts()
     (all_final, all_owed) = (accounts.sum(each => each.final), accounts.sum(each => each.owed))
     rows = accounts.map(each => {
@@ -449,14 +495,18 @@ test "so are any sample's balances" (seed: u64) with scenarios {
   with_example(() => expect_modeled_balances(seed))
 }
 
+test "so they are with transfers every season" (seed: u64) with scenarios {
+  with_example(() => expect_modeled_balances(seed, has_transfers: true))
+}
+
 // This keeps its own books, and takes nothing from the model. With a carryover of 100% nothing
 // lapses, so a holder's allocation less their debt is all that they were ever issued, less all that
-// they ever landed.
+// they ever landed, give or take their transfers.
 test "over the years, no kilogram is written off or charged twice" (seed: u64) with scenarios {
   with_example(() => {
     first = Sample { ..samples.draw(seed), carryover: 1_000_000 }
     var books = Map.of(first.holders(), holder => (holder.name, holder.allocation - holder.owed))
-    run_seasons(first, seed, (sample, sheet) => {
+    run_seasons(first, seed, each(false, true), (sample, sheet) => {
       rows = sheet.lines()[1..].map(line => line.split(',').list())
       expect rows.size == books.size
       for holder in sample.holders() {
@@ -466,6 +516,8 @@ test "over the years, no kilogram is written off or charged twice" (seed: u64) w
         landed = holder.landings.sum(landing => landing.grams * landing.form.factor)
         edit left = books.get(holder.name) else panic("nobody joins")
         left += base - (landed + 5_000_000) / 10_000_000
+        left += sample.received("lease", holder) - sample.given("lease", holder)
+        left -= sample.received("debt", holder) - sample.given("debt", holder)
         expect allocation - owed == left and min(allocation, owed) == 0
       }
     })

@@ -1,9 +1,10 @@
-// Checks the office's six sheets against each other, and builds a Fishery from them.
+// Checks the office's sheets against each other, and builds a Fishery from them.
 import ./landings { Factor, Landed }
 import ./names { name_key }
 import ./season { Fishery, Group, Holder, Terms }
 import ./settlement { LastSeason }
 import ./sheet { Row, Sheet }
+import ./transfers { Kind, Ledger }
 import ./units
 
 pub data Records {
@@ -13,6 +14,7 @@ pub data Records {
   factors: Sheet,
   last_season: Sheet,
   landings: Sheet,
+  transfers: Sheet? = none,
 }
 
 // The Maps here are all keyed by `name_key`, so "North" and "north" can't be two groups with a cap
@@ -42,7 +44,7 @@ fn read_year(row: Row) -> u16 {
   row.number("season", "a year", cell => u16.of(try cell.to_int()))
 }
 
-// Balances or landings that are left over from an earlier year would be charged twice.
+// Balances, landings or transfers that are left over from an earlier year would count twice.
 fn check_season(row: Row, terms: Terms) {
   year = read_year(row)
   if Int(year) + 1 != terms.year {
@@ -214,6 +216,40 @@ fn Records.add_landings(
   }
 }
 
+// Returns the key of one of a transfer's two holders.
+fn Records.party(self, row: Row, column: Str, accounts: Map<Text, Account>) -> Text {
+  key = known_key(row, column, accounts, @holders)
+  account = accounts.get(key) else panic("the key is known")
+  if not account.has_last_season {
+    fail row.problem("{column} \"{account.holder.name}\" isn't in {@last_season.file}")
+  }
+
+  key
+}
+
+// The limits apply to each holder's totals, so they're left to `Fishery.open`.
+fn Records.read_transfers(self, accounts: Map<Text, Account>, terms: Terms) -> Ledger {
+  var ledger = Ledger.new()
+  some(sheet) = @transfers else return ledger
+  sheet.each_row(["season", "kind", "from_holder", "to_holder", "amount_kg"], row => {
+    check_season(row, terms)
+    kind = row.word("kind", "lease or debt", Kind.from_name)
+    from = @party(row, "from_holder", accounts)
+    to = @party(row, "to_holder", accounts)
+    if from == to {
+      fail row.problem("from_holder and to_holder are the same holder")
+    }
+
+    kg = row.kg("amount_kg")
+    if kg == 0 { fail row.problem("amount_kg must be above 0") }
+    if not ledger.record(kind, from, to, kg) {
+      fail row.problem("the amounts are too large to add up")
+    }
+  })
+
+  ledger
+}
+
 // Everything is put in order of name, so that the order of the rows never decides a tie.
 pub fn Records.fishery(self) -> Fishery {
   terms = @read_terms()
@@ -221,9 +257,11 @@ pub fn Records.fishery(self) -> Fishery {
   var accounts = @read_holders(groups)
   @add_last_season(edit accounts, terms)
   @add_landings(edit accounts, @read_factors(), terms)
+  ledger = @read_transfers(accounts, terms)
 
   for key in accounts.keys().sorted() {
     edit account = accounts.get(key) else panic("the key is known")
+    account.holder.last.transfers = ledger.totals_of(key)
     account.holder.landed.sort_by(landed => name_key(landed.form))
     edit group = groups.get(account.group_key) else panic("a holder's group is known")
     group.holders.push(account.holder)

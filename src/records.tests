@@ -1,4 +1,5 @@
 import ./samples { Sample, records_of }
+import ./transfers { Totals }
 
 // A valid set of records, with any rows added to its sheets.
 fn records(
@@ -148,12 +149,23 @@ test "every holder and every figure in the sheets reaches the fishery" {
 
 test "any sample's sheets are read back" (seed: u64) { expect_read_back(samples.draw(seed)) }
 
+test "so is every transfer, in whatever order the rows come" {
+  expect_read_back(samples.draw_with_transfers(u64(each(0..samples.fixed_seeds))))
+}
+
+test "and so are any sample's transfers" (seed: u64) {
+  expect_read_back(samples.draw_with_transfers(seed))
+}
+
 const dotted: List<Text> = ["0.5", "25.000", "25000.0", "0.", ".0"]
 
 // For each column of each sheet, what mustn't be accepted there. A blank is tried in all of them.
 table mistakes(column: Str) -> List<Text> {
   "season"                             => ["2026.5", "-2026", "+2026", "67562"]
   "holder" or "group" or "form"        => ["a\tb", "a\u{202e}b"]
+  "from_holder" or "to_holder"         => ["a\tb", "nobody"]
+  "kind"                               => ["sale", "leases", "lease debt", "0"]
+  "amount_kg"                          => ["0", "00", "-1", "+1", "1e2", `"1,000"`, "9223372036854775808"] + dotted
   "shares"                             => ["-1", "+1", "1e2", "0.000000001", "92233720369"]
   "cap_percent" or "carryover_percent" => ["-1", "1e1", "10%", "100.0001", "0.00001"]
   "factor"                             => ["0", "0.9999", "1e0", "1.00001", "1.1.1"]
@@ -162,7 +174,7 @@ table mistakes(column: Str) -> List<Text> {
 }
 
 test "a mistake in any cell of any sheet is refused, with its file, line and column" {
-  files = samples.draw(u64(each(0..10))).files()
+  files = samples.draw_with_transfers(u64(each(0..10))).files()
   for f, file in files {
     rows = file.text.lines().map(line => line.split(',').map(cell => "{cell}"))
     for r in 1..rows.size {
@@ -393,4 +405,46 @@ test "a missing holder is named even if their landing or a lone total would also
   var sheets = records(holders: "Cy,South,1")
   sheets.last_season.text = "season,holder,allocation_kg,owed_kg{heading}\n2026,Cy,0,0{total}"
   expect sheets.refusal().starts_with(`last_season.csv: holder "Bo" has no row.`)
+}
+
+// Bo and Cy have rows in last_season.csv, and Di is a newcomer with none.
+fn with_transfers(rows: Str) -> Records {
+  var sheets = records(holders: "Cy,South,1\nDi,South,1")
+  sheets.last_season.text = """
+    season,holder,allocation_kg,owed_kg,total_allocation_kg,total_owed_kg
+    2026,Bo,500,7,500,7
+    2026,Cy,0,0,500,7
+    """
+  text = "season,kind,from_holder,to_holder,amount_kg\n{rows}"
+  Records { ..sheets, transfers: Sheet { file: "transfers.csv", text } }
+}
+
+test "a transfers.csv with only headings is the same as none" {
+  sheets = with_transfers(each("", "\n, ,,,\n"))
+  expect sheets.fishery() == Records { ..sheets, transfers: none }.fishery()
+}
+
+test "two equal rows are two transfers, and a kind can be in any case" {
+  rows = "2026,lease,Bo,Cy,4\n2026,lease,Bo,Cy,4\n2026, Lease ,CY,bo,1\n2026,DEBT,Cy,Bo,20"
+  expect with_transfers(rows).fishery().groups[0].holders.map(holder => holder.last.transfers) == [
+    Totals { leased_in: 1, leased_out: 8, debt_in: 20 },
+    Totals { leased_in: 8, leased_out: 1, debt_out: 20 },
+    Totals {},
+  ]
+}
+
+test "a bad transfer is refused at its line" {
+  (row, problem) = each(
+    ("2025,lease,Bo,Cy,1", "season 2025 isn't the one before 2027"),
+    ("2027,debt,Bo,Cy,1", "season 2027 isn't the one before 2027"),
+    ("2026,Sale,Bo,Cy,1", `kind must be lease or debt, but is "Sale"`),
+    ("2026,lease,Zed,Cy,1", `from_holder "Zed" isn't in holders.csv`),
+    ("2026,debt,Bo,Zed,1", `to_holder "Zed" isn't in holders.csv`),
+    ("2026,debt,di,Cy,1", `from_holder "Di" isn't in last_season.csv`),
+    ("2026,lease,Bo,Di,1", `to_holder "Di" isn't in last_season.csv`),
+    ("2026,lease,Bo,'BO\u{200b},1", "from_holder and to_holder are the same holder"),
+    ("2026,lease,Bo,Cy,0", "amount_kg must be above 0"),
+    ("2026,lease,Bo,Cy,9223372036854775807", "the amounts are too large to add up"),
+  )
+  expect with_transfers("2026,lease,Bo,Cy,1\n{row}").refusal() == "transfers.csv, line 3: {problem}"
 }

@@ -1,4 +1,4 @@
-// Makes up seasons for the tests, and writes them out as the office's six sheets. A sample is plain
+// Makes up seasons for the tests, and writes them out as the office's sheets. A sample is plain
 // integers, so that a model can work on it with none of the program's arithmetic.
 import random { Rng }
 import ./landings { AnyFactor, AnyWeight, Landed }
@@ -305,6 +305,11 @@ pub fn Sample.files(self) -> List<File> {
   terms = "{@year},{@allowable_catch},{@reserve},{decimal(@carryover, 4)}"
   groups = @groups.map(group => "{group.name},{decimal(group.cap, 4)}")
   factors = @forms.map(form => "{form.name},{decimal(form.factor, 4)}")
+  transfers = @transfers.map(each => {
+    kind = if each.kg % 2 == 0 { each.kind.upper_ascii() } else { each.kind }
+    "{@year - 1},{kind},{each.from.upper_ascii()},{each.to.lower_ascii()},{each.kg}"
+  })
+
   var rng = random.new(u64(@allowable_catch))
   [
     file("season.csv", "season,allowable_catch_kg,reserve_kg,carryover_percent", [terms], edit rng),
@@ -313,13 +318,15 @@ pub fn Sample.files(self) -> List<File> {
     file("factors.csv", "form,factor", factors, edit rng),
     file("last_season.csv", "season,holder,allocation_kg,owed_kg", last_season, edit rng),
     file("landings.csv", "season,holder,form,weight_kg", landings, edit rng),
+    file("transfers.csv", "season,kind,from_holder,to_holder,amount_kg", transfers, edit rng),
   ]
 }
 
 pub fn records_of(files: [File]) -> Records {
   sheets = files.map(file => Sheet { file: file.name, text: file.text })
-  [season, groups, holders, factors, last_season, landings] = sheets else panic("there are six")
-  Records { season, groups, holders, factors, last_season, landings }
+  [season, groups, holders, factors, last_season, landings, transfers] =
+    sheets else panic("there are seven")
+  Records { season, groups, holders, factors, last_season, landings, transfers }
 }
 
 // A plain `stet test` may give a generated test just a few inputs, so the seeds below this are

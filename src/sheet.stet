@@ -86,6 +86,12 @@ pub fn Row.name(self, column: Str) -> Text {
   name
 }
 
+// Reads a cell that holds one of a few words, in any case. `parse` gets it in lower case.
+pub fn Row.word<T: Owned>(self, column: Str, expected: Str, parse: fn(Str) -> T?) -> T {
+  cell = @cell(column)
+  parse(cell.lower_ascii()) else fail @problem("{column} must be {expected}, but is \"{cell}\"")
+}
+
 // Reads a cell of digits and a point with `parse`. An exponent is refused, since a spreadsheet that
 // saves 1.23E+11 has already lost digits.
 pub fn Row.number<T: Owned>(self, column: Str, expected: Str, parse: fn(Str) -> T?) -> T {
