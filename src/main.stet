@@ -6,6 +6,7 @@ import ./balances
 import ./names { name_key }
 import ./records { Records }
 import ./season
+import ./settlement_sheet { settlement_sheet }
 import ./sheet { Sheet }
 import ./statement
 import ./summary
@@ -14,6 +15,7 @@ import ./summary
 // holders.csv, factors.csv, last_season.csv, landings.csv and any transfers.csv, and is never
 // changed.
 type Command =
+  | settlement(folder: cli.File)  // print last season's account as CSV, with its transfers
   | summary(folder: cli.File)  // show the reserve, and every group's and holder's kilograms
   | balances(folder: cli.File)  // print the allocations as CSV, for next season's last_season.csv
   | statements(folder: cli.File, Statements)  // print every holder's statement, a page each
@@ -60,10 +62,11 @@ fn statements(fishery: season.Fishery, opening: season.Opening, holder: Text?) -
 }
 
 fn report(command: Command) -> Text {
-  :summary(folder) | :balances(folder) | :statements(folder, _) = command
+  :settlement(folder) | :summary(folder) | :balances(folder) | :statements(folder, _) = command
   fishery = read_fishery(folder.path())
   opening = fishery.open()
   match command {
+    :settlement(_) => settlement_sheet(fishery, opening)
     :summary(_) => summary.summary(fishery, opening)
     :balances(_) => balances.balances(fishery, opening)
     :statements(_, options) => statements(fishery, opening, options.holder)

@@ -79,7 +79,7 @@ test "the order of the rows doesn't decide a tie" with scenarios {
 test "a mistake in the files stops the run before anything is printed" with scenarios {
   with_example(() => {
     add_row("cod/landings.csv", "2026,2026-11-01,Ida Dunn,smoked,5")
-    expect run_command("{each("summary", "balances", "statements")} cod")
+    expect run_command("{each("summary", "balances", "statements", "settlement")} cod")
       == refusal(1, `landings.csv, line 12: form "smoked" isn't in factors.csv`)
   })
 }
@@ -259,11 +259,17 @@ test "a debt isn't written off when its row is lost from a sheet with no totals"
   })
 }
 
+// Each row's second cell, as far as any comma in it.
+fn name_cells(command: Str) -> List<Text> {
+  printed(command).lines().map(line => "{line.split(',').list()[1]}")
+}
+
 test "an awkward name is read back from the balances, and can't run as a formula" with scenarios {
   name = each("=1+1", "'=1", "''=1", "007", "'007", "''007", "'t Hoen", "-x", "Þór", `"A, ""B"""`)
   with_example(() => {
     add_newcomer(name, "Dunn", 10)
     expect not run_command("balances cod").stdout.contains(",=")
+    expect name_cells("settlement cod") == name_cells("balances cod")
     roll_over(2028)
     expect run_command("balances cod").stderr == ""
   })
@@ -385,7 +391,7 @@ test "a first season opens from headings alone" with scenarios {
   })
 }
 
-fn write_transfers(rows: [Str]) {
+fn write_transfers(rows: [Text]) {
   write_file("cod/transfers.csv", "season,kind,from_holder,to_holder,amount_kg\n{rows.join("\n")}")
 }
 
@@ -426,6 +432,116 @@ test "a transfers.csv that's empty or can't be read isn't taken for an absent on
     ran = run_command("balances cod")
     expect ran.exit_code == 2 and ran.stdout == ""
     expect ran.stderr.starts_with("quota: cod/transfers.csv: ")
+  })
+}
+
+const settlement_headings = "season,holder,allocation_kg,leased_in_kg,leased_out_kg,landed_kg,owed_kg,debt_in_kg,debt_out_kg,overrun_kg,unused_kg,carryover_kg"
+
+// Bo lands 5,001 kg too much, and Ann has 20,000 kg to spare.
+fn with_quota_to_lease(scene: fn()) {
+  with_two_holders(() => {
+    replace_in("cod/last_season.csv", "Bo,0,3000", "Bo,20000,0")
+    write_file(
+      "cod/landings.csv",
+      "season,holder,form,weight_kg\n2026,Ann,whole,20000\n2026,Bo,gutted,20000.4\n",
+    )
+    scene()
+  })
+}
+
+const leases: List<Text> = [
+  "2026,lease,Ann,Bo,4000", "2026,lease,Ann,Bo,4000", "2026,lease,Ann,Bo,105",
+]
+
+test "the settlement, without leases and with them" with scenarios {
+  with_quota_to_lease(() => {
+    expect printed("settlement cod").lines() == [
+      settlement_headings,
+      "2026,Ann,40000,0,0,20000,0,0,0,0,20000,4000",
+      "2026,Bo,20000,0,0,25001,0,0,0,5001,0,0",
+    ]
+    write_transfers(leases + ["2026,Lease,BO,ann,100"])
+    expect printed("settlement cod").lines() == [
+      settlement_headings,
+      "2026,Ann,40000,100,8105,20000,0,0,0,0,11995,3199",
+      "2026,Bo,20000,8105,100,25001,0,0,0,0,3004,2800",
+    ]
+  })
+}
+
+fn expect_every_command_refuses(message: Str) {
+  for command in [
+    "settlement cod",
+    "summary cod",
+    "balances cod",
+    "statements cod",
+    "statements cod --holder Bo",
+  ] {
+    expect run_command(command) == refusal(1, message)
+  }
+}
+
+test "a stale lease, or leases of more than was held, stop every command" with scenarios {
+  with_quota_to_lease(() => {
+    write_transfers(leases + ["2025,lease,Bo,Ann,100"])
+    expect_every_command_refuses("transfers.csv, line 5: season 2025 isn't the one before 2027")
+    write_transfers(["2026,lease,Ann,Bo,30000", "2026,lease,Ann,Bo,10001"])
+    expect_every_command_refuses(
+      `transfers.csv: holder "Ann" leases out 1 kg more than their allocation and their leases in`
+    )
+  })
+}
+
+// Cy has left with an overrun of 34,000 kg, and Dag is a broker with no shares.
+fn with_debt_to_pass_on(scene: fn()) {
+  with_two_holders(() => {
+    add_row("cod/holders.csv", "Cy,South,0")
+    replace_in("cod/last_season.csv", "Bo,0,3000", "Bo,20000,0\n2026,Cy,0,30000")
+    add_newcomer("Dag", "North", 0)
+    write_file(
+      "cod/landings.csv",
+      "season,holder,form,weight_kg\n2026,Ann,whole,30000\n2026,Bo,whole,17000\n2026,Cy,whole,4000\n",
+    )
+    write_transfers([
+      "2026,debt,Dag,Bo,30000",
+      "2026,lease,Dag,Cy,1000",
+      "2026,debt,Cy,Dag,33000",
+      "2026,lease,Ann,Dag,1000",
+      "2026,debt,Dag,Ann,3000",
+    ])
+    scene()
+  })
+}
+
+test "quota and debt are passed on, whatever the order of the rows" with scenarios {
+  with_debt_to_pass_on(() => {
+    expect printed("settlement cod").lines() == [
+      settlement_headings,
+      "2026,Ann,40000,0,1000,30000,0,3000,0,0,6000,3900",
+      "2026,Dag,0,1000,1000,0,0,33000,33000,0,0,0",
+      "2026,Bo,20000,0,0,17000,0,30000,0,27000,0,0",
+      "2026,Cy,0,1000,0,4000,30000,0,33000,0,0,0",
+    ]
+    expect printed("balances cod").lines()[1..] == [
+      "2027,Ann,50000,3900,0,53900,0,53900,2000",
+      "2027,Dag,0,0,0,0,0,53900,2000",
+      "2027,Bo,25000,0,25000,0,2000,53900,2000",
+      "2027,Cy,0,0,0,0,0,53900,2000",
+    ]
+  })
+}
+
+test "a kilogram of debt too many, or left with a holder of no shares, stops every command"
+    with scenarios {
+  with_debt_to_pass_on(() => {
+    replace_in("cod/transfers.csv", "Ann,3000", "Ann,2999")
+    expect_every_command_refuses(
+      `transfers.csv: holder "Dag" has 0 shares, but takes over 1 kg more debt than they hand over`
+    )
+    write_transfers(["2026,lease,Ann,Cy,1000", "2026,debt,Cy,Bo,33001"])
+    expect_every_command_refuses(
+      `transfers.csv: holder "Cy" hands over 1 kg more debt than their overrun and the debt they take over`
+    )
   })
 }
 
@@ -614,4 +730,44 @@ test "every statement has every step, and each figure comes from the files or an
 
 test "any sample's statements pass that audit" (seed: u64) with scenarios {
   with_example(() => expect_audited_statements(samples.draw(seed)))
+}
+
+test "so do the statements of samples with transfers" with scenarios {
+  with_example(() => {
+    expect_audited_statements(samples.draw_with_transfers(u64(each(0..samples.fixed_seeds))))
+  })
+}
+
+fn expect_modeled_settlement(sample: Sample) {
+  rows = modeled(sample).accounts().map(each => {
+    amounts = [
+      each.holder.allocation,
+      sample.received("lease", each.holder),
+      sample.given("lease", each.holder),
+      each.landed,
+      each.holder.owed,
+      sample.received("debt", each.holder),
+      sample.given("debt", each.holder),
+      each.overrun,
+      each.unused,
+      each.carryover,
+    ]
+    "{sample.year - 1},{each.holder.name},{amounts.map(kg => "{kg}").join(",")}\n"
+  })
+
+  write_sheets(sample)
+  expect printed("settlement cod") == "{settlement_headings}\n{rows.join("")}"
+}
+
+test "with transfers, every figure in the settlement and the summary is the model's"
+    with scenarios {
+  sample = samples.draw_with_transfers(u64(each(0..samples.fixed_seeds)))
+  with_example(() => {
+    expect_modeled_settlement(sample)
+    expect_modeled_summary(sample)
+  })
+}
+
+test "so is every figure in any sample's settlement" (seed: u64) with scenarios {
+  with_example(() => expect_modeled_settlement(samples.draw_with_transfers(seed)))
 }

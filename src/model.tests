@@ -3,6 +3,7 @@
 import ./balances
 import ./samples { Form, Group, Holder, Landing, Sample }
 import ./season { Fishery }
+import ./settlement_sheet { settlement_sheet }
 import ./statement
 import ./summary
 import ./transfers { Totals }
@@ -274,5 +275,6 @@ fn expect_no_panic(fishery: Fishery) {
   opening = fishery.open() catch _ { return }
   _ = summary.summary(fishery, opening)
   _ = balances.balances(fishery, opening)
+  _ = settlement_sheet(fishery, opening)
   for entry in fishery.entries(opening) { _ = statement.statement(entry, fishery.terms, opening) }
 }
