@@ -114,6 +114,32 @@ spec fn can_be_settled(holder: Holder, terms: Terms) -> Bool {
   is_in_range(holder, terms) and keeps_limits(holder)
 }
 
+// What the holders leased in less what they leased out, and the same for debt. For a whole fishery
+// whose totals came from a Ledger, both add up to 0.
+spec fn net_leases(holders: [Holder]) -> Int {
+  holders.sum(holder => holder.last.transfers.leased_in - holder.last.transfers.leased_out)
+}
+
+spec fn net_debt(holders: [Holder]) -> Int {
+  holders.sum(holder => holder.last.transfers.debt_in - holder.last.transfers.debt_out)
+}
+
+spec fn last_allocations(holders: [Holder]) -> Int { holders.sum(holder => holder.last.allocation) }
+
+spec fn balances_without_transfers(holders: [Holder]) -> Int {
+  holders.sum(
+    holder => holder.last.allocation - holder.last.owed - landings.nearest_kg(holder.landed)
+  )
+}
+
+spec fn balances_of(allocations: [Allocation]) -> Int {
+  allocations.sum(each => each.settlement.unused - each.settlement.overrun)
+}
+
+spec fn carryover_of(allocations: [Allocation]) -> Int {
+  allocations.sum(each => each.settlement.carryover)
+}
+
 fn Group.stake(self, terms: Terms) -> Stake {
   proved require shares_of(self) <= Int.max_value()
   claim never panics
@@ -278,6 +304,19 @@ pub fn Fishery.open(self) -> Opening {
     @groups.all(group => group.holders.all(holder => keeps_limits(holder)))
   }
 
+  // Transfers never make or lose a kilogram, and never raise the limit on all carryover together.
+  spec are_transfers_paired = @groups.sum(group => net_leases(group.holders)) == 0
+    and @groups.sum(group => net_debt(group.holders)) == 0
+  claim if succeeds and are_transfers_paired {
+    result.groups.sum(group => balances_of(group.holders))
+      == @groups.sum(group => balances_without_transfers(group.holders))
+  }
+
+  claim if succeeds and are_transfers_paired {
+    result.groups.sum(group => carryover_of(group.holders)) * whole_percent
+      <= @groups.sum(group => last_allocations(group.holders)) * @terms.carryover_percent.units
+  }
+
   if @has_too_many_shares() { fail TooLarge.shares }
   if @broken_limit() is some(broken) { fail broken }
 
@@ -288,7 +327,41 @@ pub fn Fishery.open(self) -> Opening {
     groups.push(group.allocate(stakes[i], sharing.kg[i], @terms))
   }
 
+  proof groups_add_up(groups, @groups, @terms)
   Opening { reserve: @terms.reserve + sharing.unplaced, rounds: sharing.rounds, groups }
+}
+
+proof fn holders_add_up(allocations: [Allocation], holders: [Holder], terms: Terms) {
+  require allocations.size == holders.size
+  require every i, holder in holders { is_settled(allocations[i], holder, terms) }
+  claim balances_of(allocations)
+    == balances_without_transfers(holders) + net_leases(holders) - net_debt(holders)
+  claim carryover_of(allocations) * whole_percent
+    <= (last_allocations(holders) + net_leases(holders)) * terms.carryover_percent.units
+
+  if holders.size > 0 {
+    holders_add_up(allocations[..holders.size - 1], holders[..holders.size - 1], terms)
+  }
+}
+
+proof fn groups_add_up(allocated: [GroupAllocation], groups: [Group], terms: Terms) {
+  require allocated.size == groups.size
+  require every i, group in groups { is_allocated(allocated[i], group, terms) }
+
+  spec leases = groups.sum(group => net_leases(group.holders))
+  claim allocated.sum(group => balances_of(group.holders))
+    == groups.sum(group => balances_without_transfers(group.holders))
+      + leases
+      - groups.sum(group => net_debt(group.holders))
+  claim allocated.sum(group => carryover_of(group.holders)) * whole_percent
+    <= (groups.sum(group => last_allocations(group.holders)) + leases)
+      * terms.carryover_percent.units
+
+  if groups.size > 0 {
+    last = groups.size - 1
+    groups_add_up(allocated[..last], groups[..last], terms)
+    holders_add_up(allocated[last].holders, groups[last].holders, terms)
+  }
 }
 
 // One holder, beside what they and their group were allocated.

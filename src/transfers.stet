@@ -16,9 +16,36 @@ pub fn Ledger.new() -> Ledger { Ledger { totals: Map() } }
 
 pub fn Ledger.totals_of(self, holder: Str) -> Totals { @totals.get(holder) else Totals {} }
 
+spec fn has_grown(after: Totals, before: Totals, kind: Kind, kg_in: Int, kg_out: Int) -> Bool {
+  is_lease = kind is :lease
+  after.leased_in == before.leased_in + (if is_lease { kg_in } else { 0 })
+    and after.leased_out == before.leased_out + (if is_lease { kg_out } else { 0 })
+    and after.debt_in == before.debt_in + (if is_lease { 0 } else { kg_in })
+    and after.debt_out == before.debt_out + (if is_lease { 0 } else { kg_out })
+}
+
 // Returns false if a total would be too large to hold.
 pub fn Ledger.record(edit self, kind: Kind, from: Str, to: Str, kg: Kg) -> Bool {
   require from != to
+  spec gave = (old self).totals_of(from)
+  spec got = (old self).totals_of(to)
+  claim result == match kind {
+    :lease => max(gave.leased_out, got.leased_in) + kg <= Int.max_value()
+    :debt => max(gave.debt_out, got.debt_in) + kg <= Int.max_value()
+  }
+
+  // The kilograms are added to one total of each of the two holders, and nothing else changes.
+  claim if result {
+    every holder: Text {
+      has_grown(
+        @totals_of(holder),
+        (old self).totals_of(holder),
+        kind,
+        if holder == to { kg } else { 0 },
+        if holder == from { kg } else { 0 },
+      )
+    }
+  }
 
   var giver = @totals_of(from), receiver = @totals_of(to)
   match kind {
