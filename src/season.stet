@@ -99,6 +99,20 @@ spec fn is_stake_of(stake: Stake, group: Group, terms: Terms) -> Bool {
     and is_percent_of(stake.cap, group.cap_percent, terms.allowable_catch)
 }
 
+spec fn is_shared_out(opening: Opening, terms: Terms, stakes: [Stake]) -> Bool {
+  pool = terms.allowable_catch - terms.reserve
+  stakes.sum(stake => stake.shares.units) <= Int.max_value()
+    and caps.share_out(pool, stakes) returns _
+    and opening.reserve == terms.reserve + caps.share_out(pool, stakes).unplaced
+    and opening.groups.map(group => group.base) == caps.share_out(pool, stakes).kg
+}
+
+spec fn is_divided(allocated: GroupAllocation, group: Group) -> Bool {
+  holdings = group.holders.map(holder => holder.shares)
+  divide(allocated.base, holdings) returns _
+    and allocated.holders.map(each => each.base) == divide(allocated.base, holdings)
+}
+
 // None of the holder's sums can overflow.
 spec fn is_in_range(holder: Holder, terms: Terms) -> Bool {
   landings.exact_units(holder.landed) <= Int.max_value()
@@ -173,6 +187,8 @@ fn Group.allocate(self, stake: Stake, base: Kg, terms: Terms) -> GroupAllocation
       and base_of(result) == base
       and is_allocated(result, self, terms)
   }
+
+  claim if succeeds { is_divided(result, self) }
 
   parts = divide(base, @holders.map(holder => holder.shares))
   var holders = List<Allocation>()
@@ -299,6 +315,15 @@ pub fn Fishery.open(self) -> Opening {
     every i, group in @groups { is_allocated(result.groups[i], group, @terms) }
   }
 
+  // The bases and the reserve come from the terms, the caps and the shares alone.
+  claim if succeeds {
+    is_shared_out(result, @terms, result.groups.map(group => group.stake))
+  }
+
+  claim if succeeds {
+    every i, group in @groups { is_divided(result.groups[i], group) }
+  }
+
   // No season opens with a broken limit on transfers.
   claim if succeeds {
     @groups.all(group => group.holders.all(holder => keeps_limits(holder)))
@@ -329,6 +354,53 @@ pub fn Fishery.open(self) -> Opening {
 
   proof groups_add_up(groups, @groups, @terms)
   Opening { reserve: @terms.reserve + sharing.unplaced, rounds: sharing.rounds, groups }
+}
+
+// No transfer changes a base allocation or the reserve, and nor does anything else from last
+// season.
+pub proof fn bases_ignore_transfers(a: Fishery, b: Fishery) {
+  require a.open() succeeds, b.open() succeeds
+  require a.terms == b.terms and a.groups.size == b.groups.size
+  require every i, group in a.groups {
+    group.cap_percent == b.groups[i].cap_percent
+      and group.holders.map(holder => holder.shares)
+        == b.groups[i].holders.map(holder => holder.shares)
+  }
+
+  claim a.open().reserve == b.open().reserve
+  claim every i in 0..a.groups.size {
+    a.open().groups[i].holders.map(each => each.base)
+      == b.open().groups[i].holders.map(each => each.base)
+  }
+
+  prove every i, group in a.groups { shares_of(group) == shares_of(b.groups[i]) } by {
+    same_shares(group.holders, b.groups[i].holders)
+  }
+
+  prove every i in 0..a.groups.size { a.open().groups[i].stake == b.open().groups[i].stake } by {
+    same_stake(
+      a.open().groups[i].stake,
+      b.open().groups[i].stake,
+      a.groups[i],
+      b.groups[i],
+      a.terms,
+    )
+  }
+
+  prove a.open().groups.map(group => group.stake) == b.open().groups.map(group => group.stake)
+}
+
+proof fn same_shares(a: [Holder], b: [Holder]) {
+  require a.map(holder => holder.shares) == b.map(holder => holder.shares)
+  claim a.sum(holder => holder.shares.units) == b.sum(holder => holder.shares.units)
+
+  if a.size > 0 { same_shares(a[..a.size - 1], b[..a.size - 1]) }
+}
+
+proof fn same_stake(x: Stake, y: Stake, a: Group, b: Group, terms: Terms) {
+  require is_stake_of(x, a, terms), is_stake_of(y, b, terms)
+  require shares_of(a) == shares_of(b), a.cap_percent == b.cap_percent
+  claim x == y
 }
 
 proof fn holders_add_up(allocations: [Allocation], holders: [Holder], terms: Terms) {
