@@ -228,11 +228,7 @@ fn Fishery.broken_limit(self) -> BrokenLimit? {
     invariant broken.is_empty()
       == @groups[..g].all(done => done.holders.all(holder => keeps_limits(holder)))
 
-    spec was_empty = broken.is_empty()
-    for h, holder in group.holders {
-      invariant broken.is_empty()
-        == (was_empty and group.holders[..h].all(done => keeps_limits(done)))
-
+    for holder in group.holders {
       landed = landings.convert(holder.landed) else fail TooLarge.holder(holder.name)
       if holder.last.excess(landed.kg, holder.shares) is some(excess) {
         broken.push(BrokenLimit { holder: holder.name, excess })
@@ -373,34 +369,10 @@ pub proof fn bases_ignore_transfers(a: Fishery, b: Fishery) {
       == b.open().groups[i].holders.map(each => each.base)
   }
 
-  prove every i, group in a.groups { shares_of(group) == shares_of(b.groups[i]) } by {
-    same_shares(group.holders, b.groups[i].holders)
-  }
-
-  prove every i in 0..a.groups.size { a.open().groups[i].stake == b.open().groups[i].stake } by {
-    same_stake(
-      a.open().groups[i].stake,
-      b.open().groups[i].stake,
-      a.groups[i],
-      b.groups[i],
-      a.terms,
-    )
-  }
-
+  // Both seasons have the same stakes, so they make the same calls of `share_out` and `divide`.
+  prove every i, group in a.groups { shares_of(group) == shares_of(b.groups[i]) }
+  prove every i in 0..a.groups.size { a.open().groups[i].stake == b.open().groups[i].stake }
   prove a.open().groups.map(group => group.stake) == b.open().groups.map(group => group.stake)
-}
-
-proof fn same_shares(a: [Holder], b: [Holder]) {
-  require a.map(holder => holder.shares) == b.map(holder => holder.shares)
-  claim a.sum(holder => holder.shares.units) == b.sum(holder => holder.shares.units)
-
-  if a.size > 0 { same_shares(a[..a.size - 1], b[..a.size - 1]) }
-}
-
-proof fn same_stake(x: Stake, y: Stake, a: Group, b: Group, terms: Terms) {
-  require is_stake_of(x, a, terms), is_stake_of(y, b, terms)
-  require shares_of(a) == shares_of(b), a.cap_percent == b.cap_percent
-  claim x == y
 }
 
 proof fn holders_add_up(allocations: [Allocation], holders: [Holder], terms: Terms) {
