@@ -771,3 +771,42 @@ test "with transfers, every figure in the settlement and the summary is the mode
 test "so is every figure in any sample's settlement" (seed: u64) with scenarios {
   with_example(() => expect_modeled_settlement(samples.draw_with_transfers(seed)))
 }
+
+// Swaps the holders of one transfer, and adds a kilogram to another, which often breaks a limit.
+// Returns true if the run was refused.
+fn expect_limits_as_modeled(seed: u64) -> Bool {
+  var sample = samples.draw_with_transfers(seed), rng = random.new(seed)
+  if sample.transfers.is_empty() { return false }
+
+  (swapped, raised) = (rng.below(sample.transfers.size), rng.below(sample.transfers.size))
+  edit transfer = sample.transfers[swapped]
+  if rng.chance(0.5) { swap(edit transfer.from, edit transfer.to) }
+  sample.transfers[raised].kg += 1
+  some((name, kg)) = model.first_over_a_limit(sample) else {
+    expect_modeled_settlement(sample)
+    return false
+  }
+
+  write_sheets(sample)
+  ran = run_command("settlement cod")
+  expect ran.exit_code == 1 and ran.stdout == ""
+  expect ran.stderr.starts_with("quota: transfers.csv: holder \"{name}\" ")
+  expect ran.stderr.contains(" {kg} kg more ")
+  true
+}
+
+test "transfers are refused just when the model says, naming its holder and kilograms"
+    with scenarios {
+  with_example(() => {
+    var refused = 0
+    for seed in 0..samples.fixed_seeds {
+      if expect_limits_as_modeled(u64(seed)) { refused += 1 }
+    }
+
+    expect 20 <= refused <= 80
+  })
+}
+
+test "so are any sample's transfers" (seed: u64) with scenarios {
+  with_example(() => { _ = expect_limits_as_modeled(seed) })
+}

@@ -128,6 +128,21 @@ pub fn modeled(sample: Sample) -> Outcome {
   Outcome { reserve: sample.allowable_catch - kg.sum(), rounds, groups }
 }
 
+// Returns the first holder in order of name who breaks a limit on transfers, and by how much. The
+// samples' names are ASCII, with single spaces.
+pub fn first_over_a_limit(sample: Sample) -> (Text, Int)? {
+  for holder in sample.holders().sorted_by(each => each.name.lower_ascii()) {
+    held = holder.allocation + sample.received("lease", holder) - sample.given("lease", holder)
+    (taken, handed) = (sample.received("debt", holder), sample.given("debt", holder))
+    overrun = max(holder.landed_kg() + holder.owed - held, 0)
+    if held < 0 { return (holder.name, -held) }
+    if handed - taken > overrun { return (holder.name, handed - taken - overrun) }
+    if holder.shares == 0 and taken > handed { return (holder.name, taken - handed) }
+  }
+
+  none
+}
+
 // These shrink to a small example, as a seed can't, and may have no groups or no shares at all.
 type Few = Int where 0 <= it <= 9
 type WholePercent = Int where 0 <= it <= 100

@@ -48,3 +48,39 @@ awk -F, -v reserve="$reserve" -v holders="$holders" '
     for (g in base) if (base[g] > cap[g]) refuse(g " is over its cap")
     exit failed
   }' big/groups.csv big/holders.csv big/factors.csv big/last_season.csv big/landings.csv balances.csv
+
+# Each holder leases all of their allocation, in four parts, to the next. Each who then has an
+# overrun hands all of it to h1. The bases mustn't move, and no kilogram may be made or lost.
+"$PROGRAM" settlement big > before.csv
+awk -F, -v holders="$holders" '
+  NR > 1 { h = substr($2, 2); allocation[h] = $3; used[h] = $6 + $7 }
+  END {
+    print "season,kind,from_holder,to_holder,amount_kg"
+    for (h = 0; h < holders; h++) {
+      for (n = 0; n < 4; n++) {
+        kg = int((allocation[h] + n) / 4)
+        if (kg > 0) printf "2026,lease,h%d,h%d,%d\n", h, (h + 1) % holders, kg
+      }
+
+      overrun = used[h] - allocation[(h + holders - 1) % holders]
+      if (overrun > 0 && h != 1) printf "2026,debt,h%d,h1,%d\n", h, overrun
+    }
+  }' before.csv > big/transfers.csv
+
+"$PROGRAM" settlement big > after.csv
+"$PROGRAM" balances big > traded.csv
+[ "$(cut -d, -f2,3 traded.csv | cksum)" = "$(cut -d, -f2,3 balances.csv | cksum)" ]
+awk -F, '
+  function refuse(why) { print why; failed = 1 }
+  FNR == 1 { next }
+  FILENAME ~ /before/ { balance += $11 - $10; allocation += $3 }
+  FILENAME ~ /after/ {
+    balance -= $11 - $10; carryover += $12
+    if ($5 != $3) refuse($2 ": a lease is missing")
+    if (($10 > 0) != ($2 == "h1")) refuse($2 ": the overrun is with the wrong holder")
+  }
+  END {
+    if (balance != 0) refuse("the balances have changed")
+    if (carryover * 10 > allocation) refuse("too much is carried over")
+    exit failed
+  }' before.csv after.csv
