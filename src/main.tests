@@ -415,6 +415,25 @@ test "a lease clears an overrun, and no other holder's statement changes" with s
   })
 }
 
+test "the README's lease and sale" with scenarios {
+  with_example(() => {
+    replace_in("cod/holders.csv", "Ida Dunn,Dunn,95", "Ida Dunn,Dunn,0")
+    replace_in("cod/holders.csv", "Jon Dunn,Dunn,855", "Jon Dunn,Dunn,950")
+    write_transfers([
+      "2026,lease,Fulmar Boats,Cormorant Ltd,10000",
+      "2026,debt,Ida Dunn,Jon Dunn,14197",
+    ])
+    rows = printed("settlement cod").lines().map(line => "{line}")
+    expect [rows[1], rows[2], rows[3], rows[7]] == [
+      "2026,Ida Dunn,0,0,0,4797,9400,0,14197,0,0,0",
+      "2026,Jon Dunn,0,0,0,0,0,14197,0,14197,0,0",
+      "2026,Cormorant Ltd,181500,10000,0,188189,0,0,0,0,3311,3311",
+      "2026,Fulmar Boats,158007,0,10000,118522,0,0,0,0,29485,14800",
+    ]
+    expect printed("balances cod").contains("\n2027,Jon Dunn,127233,0,14197,113036,0,")
+  })
+}
+
 test "last year's transfers don't count again" with scenarios {
   with_example(() => {
     write_transfers(["2026,lease,Fulmar Boats,Cormorant Ltd,10000"])
