@@ -2,13 +2,11 @@
 
 ## Open questions about the spec
 
-1. Should a lease be able to leave an overrun with a holder who has 0 shares? They may not take over
-   debt, but they can lease out kilograms that they've already landed, which has the same effect:
-   the other holder's overrun is cleared, and theirs is carried forward with nothing to deduct it
-   from. The ticket calls that an ordinary overrun, so it's accepted.
-2. Should a holder whose base allocation is 0 or tiny be able to take over debt? The ticket's limit
-   is on 0 shares alone, so one with 0.00000001 shares, or in a group with a cap of 0, can take over
-   any amount. It's carried forward in full, and may never be collected.
+1. Should a closed holder who's left in holders.csv need a row in a last_season.csv that lacks a
+   column of totals? The ticket says that the next season opens either way, and it does from the
+   printed `balances`, which have both totals. Without them, a holder who was closed last season
+   looks just like one who's marked now and whose row, with its debt, was lost. So rule 10 is kept,
+   and they need a row with 0 and 0, or to be deleted from holders.csv.
 
 ## Rules that must always hold
 
@@ -31,6 +29,8 @@
 12. No transfer changes a base allocation or the reserve.
 13. However holders trade, their carryover together never exceeds carryover_percent of last season's
     allocations together.
+14. Closing an account changes no other holder's kilograms, no base allocation and no reserve.
+15. With nobody marked as closed, every answer is what it would be with no `closed` column.
 
 ## Other rules
 
@@ -55,8 +55,20 @@
 - The limits on transfers apply to each holder's totals. Nobody holds less than 0, nobody hands over
   more debt, net, than their overrun with the leases alone, and nobody with 0 shares takes over any,
   net. A holder who breaks several is told of the first, in that order.
-- A bad row in any sheet is reported before a broken limit. The holder who's named for a limit is
-  the first in order of name in the whole fishery, whatever their group.
+- A holder with 0 shares can lease out kilograms that they've already landed. That leaves them an
+  ordinary overrun, which is carried forward with nothing to deduct it from. It isn't refused, since
+  the office approves each transfer, and a refusal would hold up everyone's season.
+- For the same reason, a holder with any shares at all can take over any amount of debt, even if
+  their base allocation is tiny or 0. What can't be deducted is carried forward in full.
+- An account can't be closed while it has shares, or an overrun once last season's landings and
+  transfers are settled. It would have no row in `balances`, so the overrun would be written off,
+  against rule 3. A holder with both is told of the shares.
+- A closed account gets no carryover, and all that's unused lapses. It has no row in `balances`, but
+  is in every other report for as long as holders.csv lists it.
+- The `closed` mark isn't remembered. A holder who's later unmarked is like a newcomer.
+- A bad row in any sheet is reported before a broken limit, and that before an account that can't be
+  closed. The holder who's named for either is the first in order of name in the whole fishery,
+  whatever their group.
 - A holder with any transfer has all four totals and what they held on their statement, even those
   that are 0 or that cancel out.
 - A transfers.csv with no headings is a mistake, and one that's a link to nothing can't be read.
@@ -86,7 +98,8 @@
 - A season in which nobody holds shares is refused. A group may have no holders.
 - Holders are settled one by one. Without a transfer, one's unused allowance doesn't cover another's
   overrun, even in the same group. An overrun bears no penalty or interest.
-- A holder with 0 shares has no base allocation, but keeps any carryover and any debt.
+- A holder with 0 shares has no base allocation, but keeps any debt, and any carryover unless their
+  account is closed.
 - A statement names no other holder or group. It does show the totals of each round.
 - Amounts that 64 bits can't hold are refused: about 92 billion shares in all, 922 billion
   kilograms landed by one holder, or 9 billion billion in one of a holder's totals of transfers.
