@@ -275,12 +275,16 @@ test "the fixed samples reach the rare cases of transfers" {
   expect reached.size == 8
 }
 
-// Most generated transfers break a limit, so each fishery is tried without them as well.
+// Most generated transfers break a limit, and most generated accounts can't be closed, so each
+// fishery is tried without them as well.
 test "no fishery makes a report panic" (generated: Fishery) {
   var fishery = copy generated
   expect_no_panic(fishery)
   for edit group in fishery.groups {
-    for edit holder in group.holders { holder.last.transfers = Totals {} }
+    for edit holder in group.holders {
+      holder.last.transfers = Totals {}
+      holder.is_closed = false
+    }
   }
 
   expect_no_panic(fishery)

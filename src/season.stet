@@ -14,7 +14,14 @@ import ./units { Kg, Percent, Shares, is_percent_of, percent_of, whole_percent }
 pub data Terms { year: u16, allowable_catch: Kg, reserve: Kg, carryover_percent: Percent }
   where reserve <= allowable_catch
 
-pub data Holder { name: Text, shares: Shares, last: LastSeason, landed: List<Landed> }
+// `is_closed` says that staff have marked the account to be closed as this season opens.
+pub data Holder {
+  name: Text,
+  shares: Shares,
+  last: LastSeason,
+  landed: List<Landed>,
+  is_closed: Bool = false,
+}
 
 pub data Group { name: Text, cap_percent: Percent, holders: List<Holder> }
 
@@ -53,27 +60,32 @@ BrokenLimit is Shown {
   }
 }
 
+// Why an account that's marked can't be closed.
+pub type Obstacle = shares | overrun(i128)
+
+pub data CannotClose { holder: Text, obstacle: Obstacle }
+
+CannotClose is Shown {
+  fn text(self) -> Text {
+    "holder \"{@holder}\" can't be closed, since " + match @obstacle {
+      :shares => "they still have shares"
+      :overrun(kg) => "they still owe an overrun of {kg} kg"
+    }
+  }
+}
+
 spec fn shares_of(group: Group) -> Int { group.holders.sum(holder => holder.shares.units) }
 
 spec fn base_of(group: GroupAllocation) -> Int { group.holders.sum(holder => holder.base) }
 
 spec fn is_settled(allocation: Allocation, holder: Holder, terms: Terms) -> Bool {
   left = balance(holder.last, allocation.landed.kg)
+  limit: Percent = if holder.is_closed { 0 } else { terms.carryover_percent }
   allocation.landed.exact.units == landings.exact_units(holder.landed)
     and landings.is_nearest_kg(allocation.landed.kg, holder.landed)
-    and has_right_working(
-      allocation.settlement,
-      left,
-      held_kg(holder.last),
-      terms.carryover_percent,
-    )
+    and has_right_working(allocation.settlement, left, held_kg(holder.last), limit)
     and repays_overrun(allocation.settlement, left, allocation.base)
-    and limits_carryover(
-      allocation.settlement.carryover,
-      left,
-      held_kg(holder.last),
-      terms.carryover_percent,
-    )
+    and limits_carryover(allocation.settlement.carryover, left, held_kg(holder.last), limit)
 }
 
 // Each holder has their share of the group's kilograms, and their own last season is settled.
@@ -128,6 +140,11 @@ spec fn can_be_settled(holder: Holder, terms: Terms) -> Bool {
   is_in_range(holder, terms) and keeps_limits(holder)
 }
 
+spec fn is_open_or_can_close(holder: Holder) -> Bool {
+  not holder.is_closed
+    or (holder.shares == 0 and balance(holder.last, landings.nearest_kg(holder.landed)) >= 0)
+}
+
 // What the holders leased in less what they leased out, and the same for debt. For a whole fishery
 // whose totals came from a Ledger, both add up to 0.
 spec fn net_leases(holders: [Holder]) -> Int {
@@ -170,8 +187,9 @@ fn Holder.allocate(self, base: Kg, terms: Terms) -> Allocation {
   claim if succeeds { result.base == base and is_settled(result, self, terms) }
 
   landed = landings.convert(@landed) else fail TooLarge.holder(@name)
-  settled = settlement.settle(@last, landed.kg, terms.carryover_percent, base)
-    else fail TooLarge.holder(@name)
+  carryover_percent: Percent = if @is_closed { 0 } else { terms.carryover_percent }
+  settled =
+    settlement.settle(@last, landed.kg, carryover_percent, base) else fail TooLarge.holder(@name)
   Allocation { base, landed, settlement: settled }
 }
 
@@ -239,14 +257,52 @@ fn Fishery.broken_limit(self) -> BrokenLimit? {
   broken.min_by(each => name_key(each.holder))
 }
 
+// A closed account has no row in the balances, so an overrun that it still owed would be written
+// off.
+fn Holder.obstacle_to_closing(self) -> Obstacle? {
+  if @shares > 0 { return :shares }
+
+  landed = landings.convert(@landed) else fail TooLarge.holder(@name)
+  overrun = @last.overrun(landed.kg)
+  if overrun > 0 { :overrun(overrun) } else { none }
+}
+
+// Returns the first marked account in order of name that can't be closed, whatever its group.
+fn Fishery.refused_closure(self) -> CannotClose? {
+  claim if @groups.all(group => group.holders.all(holder => is_in_range(holder, @terms))) {
+    succeeds
+  }
+
+  claim if succeeds {
+    (result is none)
+      == @groups.all(group => group.holders.all(holder => is_open_or_can_close(holder)))
+  }
+
+  var refused = List<CannotClose>()
+  for g, group in @groups {
+    invariant refused.is_empty()
+      == @groups[..g].all(done => done.holders.all(holder => is_open_or_can_close(holder)))
+
+    for holder in group.holders {
+      if holder.is_closed and holder.obstacle_to_closing() is some(obstacle) {
+        refused.push(CannotClose { holder: holder.name, obstacle })
+      }
+    }
+  }
+
+  refused.min_by(each => name_key(each.holder))
+}
+
 pub fn Fishery.open(self) -> Opening {
   claim terminates
   claim never panics
   claim if succeeds { result.groups.size == @groups.size }
 
-  // A season is refused only for a broken limit, or for amounts that are too large to hold.
+  // A season is refused only for a broken limit, an account that can't be closed, or amounts that
+  // are too large to hold.
   claim if @groups.sum(group => shares_of(group)) <= Int.max_value()
-      and @groups.all(group => group.holders.all(holder => can_be_settled(holder, @terms))) {
+      and @groups.all(group => group.holders.all(holder => can_be_settled(holder, @terms)))
+      and @groups.all(group => group.holders.all(holder => is_open_or_can_close(holder))) {
     succeeds
   }
 
@@ -340,6 +396,7 @@ pub fn Fishery.open(self) -> Opening {
 
   if @has_too_many_shares() { fail TooLarge.shares }
   if @broken_limit() is some(broken) { fail broken }
+  if @refused_closure() is some(refused) { fail refused }
 
   stakes = @groups.map(group => group.stake(@terms))
   sharing = caps.share_out(@terms.allowable_catch - @terms.reserve, stakes)

@@ -55,7 +55,7 @@ fn trader(name: Str, transfers: Totals, shares: Shares = 1) -> Holder {
 }
 
 fn refusal(take groups: List<Group>) -> Text {
-  _ = Fishery { terms, groups }.open() catch BrokenLimit(broken) { return broken.text() }
+  _ = Fishery { terms, groups }.open() catch failure { return "{failure}" }
   "accepted"
 }
 
@@ -77,6 +77,54 @@ test "the debt that can be handed over comes from the rounded whole weight" {
   expect refusal([group(50, [seller])]) == "accepted"
   seller.landed[0].weight = 8.399
   expect refusal([group(50, [seller])]).starts_with(`holder "Ida" hands over 1 kg more`)
+}
+
+// A holder who's marked as closed, and was allocated 10 kg.
+fn leaver(name: Str, owed: Kg = 0, transfers: Totals = Totals {}) -> Holder {
+  last = LastSeason { allocation: 10, owed, transfers }
+  Holder { name, shares: 0, last, landed: [], is_closed: true }
+}
+
+test "a closed account gets no carryover, and one that only has 0 shares still does" {
+  stayer = Holder { ..leaver("Bo", owed: 3), is_closed: false }
+  opening =
+    Fishery { terms, groups: [group(100, [holder(1), stayer, leaver("Cy", owed: 3)])] }.open()
+  expect opening.finals() == [900, 1, 0]
+  expect opening.groups[0].holders[2].settlement.unused == 7
+}
+
+test "an account with any shares can't be closed, and is told of them before any overrun" {
+  cy = Holder { ..leaver("Cy", owed: each(0, 11)), shares: 0.00000001 }
+  expect refusal([group(50, [cy])]) == `holder "Cy" can't be closed, since they still have shares`
+}
+
+test "an account can't be closed with a kilogram of overrun, wherever that came from" {
+  landed: List<Landed> = [Landed { form: "gutted", weight: 8.4, factor: 1.25 }]
+  cy = each(
+    leaver("Cy", owed: 11),
+    Holder { ..leaver("Cy"), landed },
+    leaver("Cy", owed: 5, transfers: Totals { leased_out: 6 }),
+    leaver("Cy", owed: 20, transfers: Totals { debt_in: 2, debt_out: 11 }),
+  )
+  expect refusal([group(50, [holder(1), cy])])
+    == `holder "Cy" can't be closed, since they still owe an overrun of 1 kg`
+}
+
+test "it can once the allocation, a lease or a buyer has covered all that was owed" {
+  cy = each(
+    leaver("Cy", owed: 10),
+    Holder { ..leaver("Cy"), landed: [Landed { form: "gutted", weight: 8.399, factor: 1.25 }] },
+    leaver("Cy", owed: 15, transfers: Totals { leased_in: 5 }),
+    leaver("Cy", owed: 20, transfers: Totals { debt_out: 10 }),
+  )
+  expect refusal([group(50, [holder(1), cy])]) == "accepted"
+}
+
+test "a broken limit comes first, and then the first account by name that can't be closed" {
+  (h2, h10) = (Holder { ..leaver("H2"), shares: 1 }, leaver("h10", owed: 11))
+  expect refusal([group(50, [h2]), group(50, [h10])]).starts_with(`holder "h10" can't be closed`)
+  zed = trader("Zed", Totals { leased_out: 11 })
+  expect refusal([group(50, [h2]), group(50, [h10, zed])]).starts_with(`holder "Zed" leases out`)
 }
 
 test "no fishery makes it panic" (fishery: Fishery) {

@@ -61,6 +61,13 @@ fn LastSeason.held(self) -> i128 {
   i128(@allocation) + @transfers.leased_in - @transfers.leased_out
 }
 
+// The overrun once every transfer is counted.
+pub fn LastSeason.overrun(self, landed: Kg) -> i128 {
+  claim result == max(-balance(self, landed), 0)
+
+  max(i128(landed) + @owed + @transfers.debt_in - @transfers.debt_out - @held(), 0)
+}
+
 // A limit on a holder's transfers that they broke, and by how many kilograms.
 pub type Excess = leased_out(i128) | debt_out(i128) | debt_in_without_shares(i128)
 
