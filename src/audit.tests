@@ -138,6 +138,12 @@ fn Page.settlement(edit self, sample: Sample, account: Account, landed: Str) -> 
   if account.overrun > 0 { return @works_out("Overrun", overrun_sum) }
 
   unused = @works_out("Unused", unused_sum)
+  if account.holder.is_closed {
+    nothing = @gives("Carryover, none because the account is closed", 0)
+    if account.unused > 0 { _ = @works_out("Lapsed", "{unused} - {nothing}") }
+    return nothing
+  }
+
   if account.unused == 0 { return unused }
 
   exact = @works_out("Carryover limit", "{held} x {shown(sample.carryover, 4)}%")
@@ -210,6 +216,7 @@ fn audit(text: Str, sample: Sample, outcome: Outcome, own: GroupOutcome, account
   page.says("Ownership group: {own.group.name}")
   final = page.gives("Final allocation", account.final)
   owed = page.gives("Overrun still owed", account.owed)
+  if account.holder.is_closed { page.says("This account is closed.") }
 
   landed = page.landings(sample, account)
   settled = page.settlement(sample, account, landed)
@@ -247,4 +254,12 @@ test "every statement's sums are right, and lead to what the model gives" (small
 
 test "so they are with transfers, which only their own holders' statements show" (seed: u64) {
   audit_season(samples.draw_with_transfers(seed))
+}
+
+test "so they are with closed accounts, which say why nothing is carried over" {
+  audit_season(samples.draw_with_closures(u64(each(0..samples.fixed_seeds))))
+}
+
+test "and with any sample's closed accounts" (seed: u64) {
+  audit_season(samples.draw_with_closures(seed))
 }

@@ -97,7 +97,8 @@ fn account(holder: Holder, base: Int, sample: Sample) -> Account {
   left =
     held - landed - holder.owed - sample.received("debt", holder) + sample.given("debt", holder)
   limit = held * sample.carryover / 1_000_000
-  net = base + min(left, limit)
+  lapsed = if holder.is_closed { max(left, 0) } else { max(left - limit, 0) }
+  net = base + left - lapsed
   final = max(net, 0)
   Account {
     holder,
@@ -273,6 +274,30 @@ test "the fixed samples reach the rare cases of transfers" {
   }
 
   expect reached.size == 8
+}
+
+test "with closed accounts too, every holder gets what the model gives" (seed: u64) {
+  expect_as_modeled(samples.draw_with_closures(seed))
+}
+
+test "the fixed samples reach the rare cases of closed accounts" {
+  var reached = Set<Text>()
+  for seed in 0..samples.fixed_seeds {
+    sample = samples.draw_with_closures(u64(seed))
+    for group in modeled(sample).groups {
+      for each in group.accounts.filter(one => one.holder.is_closed) {
+        holder = each.holder
+        if min(each.unused, each.limit) > 0 { reached.add("gives up a carryover") }
+        if each.landed > 0 and each.unused == 0 { reached.add("has nothing unused") }
+        if holder.owed > 0 and each.unused > 0 { reached.add("repays an old overrun") }
+        if sample.given("lease", holder) > 0 { reached.add("leases out") }
+        if each.landed > holder.allocation { reached.add("is cleared by a transfer") }
+        if group.accounts.all(one => one.holder.is_closed) { reached.add("empties a group") }
+      }
+    }
+  }
+
+  expect reached.size == 6
 }
 
 // Most generated transfers break a limit, and most generated accounts can't be closed, so each

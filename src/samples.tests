@@ -15,7 +15,14 @@ pub data Form { name: Text, factor: Int }
 pub data Landing { form: Form, grams: Int }
 
 // `shares` is in hundred-millionths.
-pub data Holder { name: Text, shares: Int, allocation: Int, owed: Int, landings: List<Landing> }
+pub data Holder {
+  name: Text,
+  shares: Int,
+  allocation: Int,
+  owed: Int,
+  landings: List<Landing>,
+  is_closed: Bool = false,
+}
 
 // `cap` is in millionths of the allowable catch.
 pub data Group { name: Text, cap: Int, holders: List<Holder> }
@@ -91,6 +98,7 @@ pub fn Sample.fishery(self) -> season.Fishery {
           weight: AnyWeight.units(total.grams),
           factor: AnyFactor.units(total.form.factor),
         }),
+        is_closed: holder.is_closed,
       }),
     }),
   }
@@ -245,6 +253,29 @@ pub fn Sample.trade(edit self, edit rng: Rng) {
 pub fn draw_with_transfers(seed: u64) -> Sample {
   var sample = draw(seed), rng = random.new(~seed)
   sample.trade(edit rng)
+  sample
+}
+
+// The holder has no shares, and all that they had or were relieved of covers all that they used.
+pub fn Sample.can_close(self, holder: Holder) -> Bool {
+  had = holder.allocation + @received("lease", holder) + @given("debt", holder)
+  used = holder.landed_kg() + holder.owed + @given("lease", holder) + @received("debt", holder)
+  holder.shares == 0 and used <= had
+}
+
+// Marks most of the accounts that can be closed, and no others.
+pub fn Sample.close_some(edit self, edit rng: Rng) {
+  closable = Set.of(@holders().filter(holder => @can_close(holder)).map(holder => holder.name))
+  for edit group in @groups {
+    for edit holder in group.holders {
+      holder.is_closed = closable.has(holder.name) and rng.chance(0.7)
+    }
+  }
+}
+
+pub fn draw_with_closures(seed: u64) -> Sample {
+  var sample = draw_with_transfers(seed), rng = random.new(seed)
+  sample.close_some(edit rng)
   sample
 }
 

@@ -121,7 +121,9 @@ fn settlement_lines(entry: Entry, terms: Terms) -> List<Text> {
   settled = entry.allocation.settlement
   has_transfers = entry.holder.last.transfers != Totals {}
   var lines = if has_transfers { balance_lines_with_transfers(entry) } else { balance_lines(entry) }
-  if settled.unused > 0 {
+  if entry.holder.is_closed {
+    lines.push("Carryover, none because the account is closed: {kg(settled.carryover)}")
+  } else if settled.unused > 0 {
     lines += limit_lines(
       "Carryover limit",
       settled.held,
@@ -129,6 +131,9 @@ fn settlement_lines(entry: Entry, terms: Terms) -> List<Text> {
       settled.carryover_limit,
     )
     lines.push("Carryover, the smaller of the two: {kg(settled.carryover)}")
+  }
+
+  if settled.unused > 0 {
     lines.push(
       "Lapsed: {settled.unused.with_commas()} - {settled.carryover.with_commas()} = {kg(settled.unused - settled.carryover)}"
     )
@@ -217,13 +222,16 @@ const footnote = """
 // It names no other holder, and no other group.
 pub fn statement(entry: Entry, terms: Terms, opening: Opening) -> Text {
   settled = entry.allocation.settlement
+  var heading: List<Text> = [
+    "Holder: {entry.holder.name}",
+    "Ownership group: {entry.group.name}",
+    "Final allocation: {kg(settled.final)}",
+    "Overrun still owed: {kg(settled.carried_forward)}",
+  ]
+  if entry.holder.is_closed { heading.push("This account is closed.") }
+
   [
-    section("Quota statement for season {terms.year}", [
-      "Holder: {entry.holder.name}",
-      "Ownership group: {entry.group.name}",
-      "Final allocation: {kg(settled.final)}",
-      "Overrun still owed: {kg(settled.carried_forward)}",
-    ]),
+    section("Quota statement for season {terms.year}", heading),
     section("1. Last season's landings, as whole fish", landing_lines(entry)),
     section("2. Settling last season", settlement_lines(entry, terms)),
     section("3. Your group's base allocation", group_lines(entry, terms, opening)),
