@@ -3,8 +3,10 @@ import csv
 import ./season { Fishery, Opening }
 
 // Every row has the sheet's totals, so that whichever rows survive show that others were lost.
+// A closed account has nothing and owes nothing, and gets no row.
 pub fn balances(fishery: Fishery, opening: Opening) -> Text {
-  entries = fishery.entries(opening)
+  var entries = fishery.entries(opening)
+  entries.retain(entry => not entry.holder.is_closed)
   total_allocation = entries.sum(entry => i128(entry.allocation.settlement.final))
   total_owed = entries.sum(entry => i128(entry.allocation.settlement.carried_forward))
 

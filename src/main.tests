@@ -564,6 +564,98 @@ test "a kilogram of debt too many, or left with a holder of no shares, stops eve
   })
 }
 
+// Cy has no shares, is marked as closed, and has 1,000 kg unused after a lease to Bo.
+fn with_account_to_close(scene: fn()) {
+  with_two_holders(() => {
+    write_file(
+      "cod/holders.csv",
+      "holder,group,shares,closed\nAnn,North,2,no\nBo,South,1,\nCy,South,0,yes\n",
+    )
+    replace_in("cod/last_season.csv", "Bo,0,3000", "Bo,20000,0\n2026,Cy,10000,0")
+    write_file(
+      "cod/landings.csv",
+      "season,holder,form,weight_kg\n2026,Ann,whole,38000\n2026,Bo,whole,23000\n2026,Cy,gutted,4000\n",
+    )
+    write_transfers(["2026,lease,Cy,Bo,4000"])
+    scene()
+  })
+}
+
+test "a closed account is settled and summarized, and has no row in the balances" with scenarios {
+  with_account_to_close(() => {
+    expect printed("balances cod").lines()[1..]
+      == ["2027,Ann,50000,2000,0,52000,0,78000,0", "2027,Bo,25000,1000,0,26000,0,78000,0"]
+    expect printed("settlement cod").lines() == [
+      settlement_headings,
+      "2026,Ann,40000,0,0,38000,0,0,0,0,2000,2000",
+      "2026,Bo,20000,4000,0,23000,0,0,0,0,1000,1000",
+      "2026,Cy,10000,0,4000,5000,0,0,0,0,1000,0",
+    ]
+    expect printed("summary cod").lines()[10..] == [
+      "Holder  Group    Base  Carryover  Deducted   Final  Still owed",
+      "Ann     North  50,000      2,000         0  52,000           0",
+      "Bo      South  25,000      1,000         0  26,000           0",
+      "Cy      South       0          0         0       0           0",
+      "Total          75,000      3,000         0  78,000           0",
+    ]
+  })
+}
+
+test "a holder with 0 shares who isn't marked keeps their row and their carryover" with scenarios {
+  with_account_to_close(() => {
+    replace_in("cod/holders.csv", "Cy,South,0,yes", "Cy,South,0,No\nDi,North,0, YES \nEd,North,0,")
+    add_row("cod/last_season.csv", "2026,Di,3000,0\n2026,Ed,0,0")
+    expect printed("balances cod").lines()[1..] == [
+      "2027,Ann,50000,2000,0,52000,0,78600,0",
+      "2027,Ed,0,0,0,0,0,78600,0",
+      "2027,Bo,25000,1000,0,26000,0,78600,0",
+      "2027,Cy,0,600,0,600,0,78600,0",
+    ]
+  })
+}
+
+test "the next season opens with the closed holder deleted, left there or unmarked" with scenarios {
+  (listed, balance) =
+    each(("", ""), ("Cy,South,0,yes", ""), ("Cy,South,0,", "\n2028,Cy,0,0,0,0,0,74900,0"))
+  with_account_to_close(() => {
+    write_file("cod/last_season.csv", printed("balances cod"))
+    replace_in("cod/season.csv", "2027", "2028")
+    replace_in("cod/holders.csv", "Cy,South,0,yes", listed)
+    write_file(
+      "cod/landings.csv",
+      "season,holder,form,weight_kg\n2027,Ann,whole,52000\n2027,Bo,whole,26100\n",
+    )
+    write_transfers([])
+    expect printed("balances cod").lines()[1..].join("\n")
+      == "2028,Ann,50000,0,0,50000,0,74900,0\n2028,Bo,25000,0,100,24900,0,74900,0{balance}"
+  })
+}
+
+test "a bad mark, or one on an account with shares or an overrun, stops every command"
+    with scenarios {
+  cannot = `holders.csv: holder "Cy" can't be closed, since`
+  (file, from, to, message) = each(
+    ("holders.csv", "yes", "y", `holders.csv, line 4: closed must be yes, no or blank, but is "y"`),
+    ("holders.csv", "0,yes", "0.00000001,yes", "{cannot} they still have shares"),
+    ("transfers.csv", "4000", "5001", "{cannot} they still owe an overrun of 1 kg"),
+    ("last_season.csv", "10000,0", "10000,1057", "{cannot} they still owe an overrun of 57 kg"),
+  )
+  with_account_to_close(() => {
+    replace_in("cod/{file}", from, to)
+    expect_every_command_refuses(message)
+  })
+}
+
+test "a mark doesn't hide a lost row, which may have held a debt" with scenarios {
+  with_two_holders(() => {
+    write_file("cod/holders.csv", "holder,group,shares,closed\nAnn,North,2,\nBo,South,0,yes\n")
+    replace_in("cod/last_season.csv", "2026,Bo,0,3000\n", "")
+    expect_every_command_refuses(
+      `last_season.csv: holder "Bo" has no row. Without both columns of totals every holder needs one, and a newcomer's has 0 and 0`
+    )
+  })
+}
+
 fn write_sheets(sample: Sample) {
   for file in sample.files() { write_file("cod/{file.name}", file.text) }
 }

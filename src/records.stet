@@ -87,7 +87,14 @@ fn Records.read_groups(self) -> Map<Text, Group> {
   groups
 }
 
+table read_mark(word: Str) -> Bool? {
+  "yes"      => true
+  "no" or "" => false
+  else       => none
+}
+
 fn Records.read_holders(self, groups: Map<Text, Group>) -> Map<Text, Account> {
+  has_marks = @holders.has_column("closed")
   var accounts = Map<Text, Account>()
   @holders.each_row(["holder", "group", "shares"], row => {
     key = new_key(row, "holder", accounts)
@@ -96,6 +103,7 @@ fn Records.read_holders(self, groups: Map<Text, Group>) -> Map<Text, Account> {
       shares: row.number("shares", "0 or more, with at most 8 decimal places", units.read_shares),
       last: LastSeason { allocation: 0, owed: 0 },
       landed: [],
+      is_closed: has_marks and row.word("closed", "yes, no or blank", read_mark),
     }
 
     accounts[key] = Account { holder, group_key: known_key(row, "group", groups, @groups) }
@@ -143,7 +151,7 @@ fn Records.add_last_season(self, edit accounts: Map<Text, Account>, terms: Terms
 }
 
 // It takes both totals to tell a newcomer from a holder whose row was lost. Without them, every
-// holder needs a row.
+// holder needs a row, even one who's marked as closed, since the lost row may have held a debt.
 fn check_all_listed(balances: Sheet, accounts: Map<Text, Account>) {
   if balances.has_column("total_allocation_kg") and balances.has_column("total_owed_kg") { return }
 

@@ -448,3 +448,29 @@ test "a bad transfer is refused at its line" {
   )
   expect with_transfers("2026,lease,Bo,Cy,1\n{row}").refusal() == "transfers.csv, line 3: {problem}"
 }
+
+fn with_mark(cell: Str) -> Records {
+  var sheets = records(last: "2026,Cy,0,0")
+  sheets.holders.text = "holder, Closed ,group,shares\nBo,,South,2.5\nCy,{cell},South,0"
+  sheets
+}
+
+test "yes marks an account as closed, in any case and with spaces at its ends" {
+  fishery = with_mark(each("yes", "YES", " yEs ", "\u{a0}Yes\t")).fishery()
+  expect fishery.groups[0].holders.map(holder => holder.is_closed) == [false, true]
+}
+
+test "no and a blank are the same as no column" {
+  expect with_mark(each("no", " NO ", "", "  ")).fishery()
+    == records(holders: "Cy,South,0", last: "2026,Cy,0,0").fishery()
+}
+
+test "any other mark is a mistake at its line" {
+  cell = each("y", "n", "true", "1", "0", "-", "closed", "yes.", "y es", "yes no", "2026")
+  expect with_mark(cell).refusal()
+    == "holders.csv, line 3: closed must be yes, no or blank, but is \"{cell}\""
+}
+
+test "every mark in the sheets reaches the fishery" {
+  expect_read_back(samples.draw_with_closures(u64(each(0..samples.fixed_seeds))))
+}

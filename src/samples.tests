@@ -312,14 +312,17 @@ fn file(name: Str, headings: Str, take rows: List<Text>, edit rng: Rng) -> File 
   File { name, text: "{headings}\n{rows.map(row => "{row}\n").join("")}" }
 }
 
-// The rows are shuffled, a name is in another case wherever it's referred to, and last_season.csv
-// has no rows if no holder has a past.
+// The rows are shuffled, a name is in another case wherever it's referred to, last_season.csv has
+// no rows if no holder has a past, and holders.csv has no closed column if nobody is marked.
 pub fn Sample.files(self) -> List<File> {
   var holders = List<Text>(), last_season = List<Text>(), landings = List<Text>()
   is_first_season = @holders().all(holder => holder.is_newcomer())
+  has_marks = @holders().any(holder => holder.is_closed)
   for group in @groups {
-    for holder in group.holders {
-      holders.push("{holder.name},{group.name.upper_ascii()},{decimal(holder.shares, 8)}")
+    for h, holder in group.holders {
+      spellings = if holder.is_closed { [",yes", ", YES "] } else { [",", ",No"] }
+      mark = if has_marks { spellings[h % 2] } else { "" }
+      holders.push("{holder.name},{group.name.upper_ascii()},{decimal(holder.shares, 8)}{mark}")
       if not is_first_season {
         last_season.push(
           "{@year - 1},{holder.name.upper_ascii()},{holder.allocation},{holder.owed}"
@@ -345,7 +348,12 @@ pub fn Sample.files(self) -> List<File> {
   [
     file("season.csv", "season,allowable_catch_kg,reserve_kg,carryover_percent", [terms], edit rng),
     file("groups.csv", "group,cap_percent", groups, edit rng),
-    file("holders.csv", "holder,group,shares", holders, edit rng),
+    file(
+      "holders.csv",
+      "holder,group,shares{if has_marks { ",closed" } else { "" }}",
+      holders,
+      edit rng,
+    ),
     file("factors.csv", "form,factor", factors, edit rng),
     file("last_season.csv", "season,holder,allocation_kg,owed_kg", last_season, edit rng),
     file("landings.csv", "season,holder,form,weight_kg", landings, edit rng),

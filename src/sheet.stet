@@ -72,7 +72,7 @@ pub fn Row.problem(self, message: Str) -> Problem {
 }
 
 fn Row.cell(self, column: Str) -> Str {
-  unicode.trim(@reader.get(column) else panic("each_row was given this column"))
+  unicode.trim(@reader.get(column) else panic("the sheet has this column"))
 }
 
 // Names are printed in statements, so one mustn't be able to forge a line there.
