@@ -667,6 +667,16 @@ fn printed(command: Str) -> Text {
   ran.stdout
 }
 
+fn take_modeled_balances(edit sample: Sample) {
+  outcome = modeled(sample)
+  for g, edit group in sample.groups {
+    for h, edit holder in group.holders {
+      holder.allocation = outcome.groups[g].accounts[h].final
+      holder.owed = outcome.groups[g].accounts[h].owed
+    }
+  }
+}
+
 // Runs four seasons, as the office would: each one's printed balances are the next one's
 // last_season.csv. The samples go on from the model's figures, and not from those balances.
 fn run_seasons(take sample: Sample, seed: u64, has_transfers: Bool, check: fn(Sample, Text)) {
@@ -677,14 +687,7 @@ fn run_seasons(take sample: Sample, seed: u64, has_transfers: Bool, check: fn(Sa
     sheet = printed("balances cod")
     check(sample, sheet)
 
-    outcome = modeled(sample)
-    for g, edit group in sample.groups {
-      for h, edit holder in group.holders {
-        holder.allocation = outcome.groups[g].accounts[h].final
-        holder.owed = outcome.groups[g].accounts[h].owed
-      }
-    }
-
+    take_modeled_balances(edit sample)
     sample.move_on(edit rng)
     if has_transfers { sample.trade(edit rng) }
     write_sheets(sample)
@@ -692,25 +695,20 @@ fn run_seasons(take sample: Sample, seed: u64, has_transfers: Bool, check: fn(Sa
   }
 }
 
+fn modeled_balances(sample: Sample) -> Text {
+  accounts = modeled(sample).accounts()
+  (all_final, all_owed) = (accounts.sum(each => each.final), accounts.sum(each => each.owed))
+  rows = accounts.filter(each => not each.holder.is_closed).map(each => {
+    amounts = [each.base, each.carryover, each.deducted, each.final, each.owed, all_final, all_owed]
+    "{sample.year},{each.holder.name},{amounts.map(kg => "{kg}").join(",")}\n"
+  })
+
+  "season,holder,base_kg,carryover_kg,deducted_kg,allocation_kg,owed_kg,total_allocation_kg,total_owed_kg\n{rows.join("")}"
+}
+
 fn expect_modeled_balances(seed: u64, has_transfers: Bool = false) {
   run_seasons(samples.draw(seed), seed, has_transfers, (sample, sheet) => {
-    accounts = modeled(sample).accounts()
-    (all_final, all_owed) = (accounts.sum(each => each.final), accounts.sum(each => each.owed))
-    rows = accounts.map(each => {
-      amounts = [
-        each.base,
-        each.carryover,
-        each.deducted,
-        each.final,
-        each.owed,
-        all_final,
-        all_owed,
-      ]
-      "{sample.year},{each.holder.name},{amounts.map(kg => "{kg}").join(",")}\n"
-    })
-
-    expect sheet
-      == "season,holder,base_kg,carryover_kg,deducted_kg,allocation_kg,owed_kg,total_allocation_kg,total_owed_kg\n{rows.join("")}"
+    expect sheet == modeled_balances(sample)
   })
 }
 
@@ -920,4 +918,79 @@ test "transfers are refused just when the model says, naming its holder and kilo
 
 test "so are any sample's transfers" (seed: u64) with scenarios {
   with_example(() => { _ = expect_limits_as_modeled(seed) })
+}
+
+// The next season is one in which nobody fished or traded. It's opened with the closed holders
+// left in holders.csv, and then with them deleted.
+fn expect_modeled_closures(seed: u64) {
+  var sample = samples.draw_with_closures(seed)
+  expect_modeled_settlement(sample)
+  expect_modeled_summary(sample)
+  sheet = printed("balances cod")
+  expect sheet == modeled_balances(sample)
+
+  take_modeled_balances(edit sample)
+  sample.year += 1
+  sample.transfers = []
+  for edit group in sample.groups {
+    for edit holder in group.holders { holder.landings = [] }
+  }
+
+  sample.mark_if_idle()
+  var deleted = copy sample
+  for edit group in deleted.groups { group.holders.retain(holder => not holder.is_closed) }
+  for next in [sample, deleted] {
+    write_sheets(next)
+    write_file("cod/last_season.csv", sheet)
+    expect printed("balances cod") == modeled_balances(sample)
+  }
+}
+
+test "with closed accounts, every figure is the model's, and the next season opens either way"
+    with scenarios {
+  with_example(() => expect_modeled_closures(u64(each(0..samples.fixed_seeds))))
+}
+
+test "so it is with any sample's closed accounts" (seed: u64) with scenarios {
+  with_example(() => expect_modeled_closures(seed))
+}
+
+fn statement_pages(sample: Sample) -> List<Text> {
+  write_sheets(sample)
+  printed("statements cod").split('\u{c}').map(page => "{page}")
+}
+
+test "closing an account changes no other holder's statement" with scenarios {
+  seed = u64(each(0..samples.fixed_seeds))
+  with_example(() => {
+    sample = samples.draw_with_closures(seed)
+    (before, after) = (statement_pages(samples.draw_with_transfers(seed)), statement_pages(sample))
+    for i, holder in sample.holders() { expect (after[i] == before[i]) == not holder.is_closed }
+  })
+}
+
+// Whoever is marked, the balances either aren't printed or still have every kilogram that's owed.
+test "each holder with 0 shares can be closed just if they owe nothing" with scenarios {
+  sample = samples.draw_with_transfers(u64(each(0..samples.fixed_seeds)))
+  with_example(() => {
+    all_owed = modeled(sample).accounts().sum(each => each.owed)
+    for g, group in modeled(sample).groups {
+      for h, account in group.accounts {
+        if account.holder.shares > 0 { continue }
+
+        var marked = copy sample
+        marked.groups[g].holders[h].is_closed = true
+        write_sheets(marked)
+        if account.owed > 0 {
+          expect run_command("balances cod") == refusal(
+            1,
+            "holders.csv: holder \"{account.holder.name}\" can't be closed, since they still owe an overrun of {account.owed} kg",
+          )
+        } else {
+          rows = printed("balances cod").lines().map(line => line.split(',').map(cell => "{cell}"))
+          expect rows.filter_map(cells => cells[6].to_int()).sum() == all_owed
+        }
+      }
+    }
+  })
 }

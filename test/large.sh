@@ -84,3 +84,12 @@ awk -F, '
     if (carryover * 10 > allocation) refuse("too much is carried over")
     exit failed
   }' before.csv after.csv
+
+# After those transfers only h1 has an overrun, so every tenth holder can sell up and be closed.
+# That takes away their rows, and changes no figure in the others but the total of allocations.
+awk -F, -v OFS=, 'NR > 1 && substr($1, 2) % 10 == 0 { $3 = 0 } { print }' big/holders.csv > sold.csv
+cp sold.csv big/holders.csv
+"$PROGRAM" balances big > unmarked.csv
+awk -F, '{ print $0 "," (NR == 1 ? "closed" : substr($1, 2) % 10 ? "" : "yes") }' sold.csv > big/holders.csv
+"$PROGRAM" balances big > closed.csv
+[ "$(cut -d, -f1-7,9 closed.csv | cksum)" = "$(grep -v '^2027,h[0-9]*0,' unmarked.csv | cut -d, -f1-7,9 | cksum)" ]
