@@ -145,6 +145,13 @@ spec fn is_open_or_can_close(holder: Holder) -> Bool {
     or (holder.shares == 0 and balance(holder.last, landings.nearest_kg(holder.landed)) >= 0)
 }
 
+spec fn is_empty_account(allocation: Allocation) -> Bool {
+  allocation.base == 0
+    and allocation.settlement.carryover == 0
+    and allocation.settlement.final == 0
+    and allocation.settlement.carried_forward == 0
+}
+
 // What the holders leased in less what they leased out, and the same for debt. For a whole fishery
 // whose totals came from a Ledger, both add up to 0.
 spec fn net_leases(holders: [Holder]) -> Int {
@@ -381,6 +388,20 @@ pub fn Fishery.open(self) -> Opening {
     @groups.all(group => group.holders.all(holder => keeps_limits(holder)))
   }
 
+  // No season opens with a mark on an account that has shares or an overrun.
+  claim if succeeds {
+    @groups.all(group => group.holders.all(holder => is_open_or_can_close(holder)))
+  }
+
+  // Leaving a closed account out of the balances loses no allocation, and writes off no debt.
+  claim if succeeds {
+    every g, group in @groups {
+      every h, holder in group.holders {
+        if holder.is_closed { is_empty_account(result.groups[g].holders[h]) }
+      }
+    }
+  }
+
   // Transfers never make or lose a kilogram, and never raise the limit on all carryover together.
   spec are_transfers_paired = @groups.sum(group => net_leases(group.holders)) == 0
     and @groups.sum(group => net_debt(group.holders)) == 0
@@ -430,6 +451,26 @@ pub proof fn bases_ignore_transfers(a: Fishery, b: Fishery) {
   prove every i, group in a.groups { shares_of(group) == shares_of(b.groups[i]) }
   prove every i in 0..a.groups.size { a.open().groups[i].stake == b.open().groups[i].stake }
   prove a.open().groups.map(group => group.stake) == b.open().groups.map(group => group.stake)
+}
+
+// Closing accounts changes no base allocation, no reserve, and no figure of any other holder's.
+pub proof fn closing_changes_nobody_else(a: Fishery, b: Fishery, g: Int, h: Int) {
+  require a.open() succeeds, b.open() succeeds
+  require a.terms == b.terms and a.groups.size == b.groups.size
+  require every i, group in a.groups {
+    group.cap_percent == b.groups[i].cap_percent
+      and group.holders.map(holder => holder.shares)
+        == b.groups[i].holders.map(holder => holder.shares)
+  }
+
+  require 0 <= g < a.groups.size and 0 <= h < a.groups[g].holders.size
+  claim a.open().reserve == b.open().reserve
+  claim a.open().groups[g].holders[h].base == b.open().groups[g].holders[h].base
+  claim if a.groups[g].holders[h] == b.groups[g].holders[h] {
+    a.open().groups[g].holders[h] == b.open().groups[g].holders[h]
+  }
+
+  bases_ignore_transfers(a, b)
 }
 
 proof fn holders_add_up(allocations: [Allocation], holders: [Holder], terms: Terms) {
