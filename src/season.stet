@@ -227,9 +227,7 @@ fn Fishery.has_too_many_shares(self) -> Bool {
   claim result == (@groups.sum(group => shares_of(group)) > Int.max_value())
 
   var total = 0
-  for g, group in @groups {
-    invariant total == @groups[..g].sum(each => shares_of(each))
-
+  for group in @groups {
     for holder in group.holders {
       total = total.checked_add(holder.shares.units) else return true
     }
