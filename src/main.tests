@@ -646,6 +646,43 @@ test "a bad mark, or one on an account with shares or an overrun, stops every co
   })
 }
 
+test "the README's closed account, and the one that has to hand over its debt first"
+    with scenarios {
+  with_example(() => {
+    replace_in("cod/holders.csv", "\n", ",\n")
+    replace_in("cod/holders.csv", "shares,", "shares,closed")
+    replace_in("cod/holders.csv", "1210,", "0,yes")
+    replace_in("cod/holders.csv", "640,", "1850,")
+    page = printed(`statements cod --holder "Fulmar Boats"`).lines().map(line => "{line.trim()}")
+    expect page[5] == "This account is closed."
+    expect page[15..18] == [
+      "Unused: 158,007 - 0 - 118,522 = 39,485 kg",
+      "Carryover, none because the account is closed: 0 kg",
+      "Lapsed: 39,485 - 0 = 39,485 kg",
+    ]
+    expect not printed("balances cod").contains("Fulmar")
+
+    replace_in("cod/holders.csv", "Dunn,95,", "Dunn,0,yes")
+    expect run_command("balances cod") == refusal(
+      1,
+      `holders.csv: holder "Ida Dunn" can't be closed, since they still owe an overrun of 14197 kg`,
+    )
+    write_transfers(["2026,debt,Ida Dunn,Jon Dunn,14197"])
+    expect not printed("balances cod").contains("Ida")
+  })
+}
+
+test "the README's two transfers that can leave a debt uncollected are accepted" with scenarios {
+  with_account_to_close(() => {
+    replace_in("cod/holders.csv", "yes", "no")
+    write_transfers(["2026,lease,Cy,Bo,10000"])
+    expect printed("balances cod").contains("\n2027,Cy,0,0,0,0,5000,")
+    replace_in("cod/holders.csv", "Cy,South,0", "Cy,South,0.00000001")
+    write_transfers(["2026,lease,Cy,Ann,5000", "2026,debt,Bo,Cy,3000"])
+    expect printed("balances cod").contains("\n2027,Cy,0,0,0,0,3000,")
+  })
+}
+
 test "a mark doesn't hide a lost row, which may have held a debt" with scenarios {
   with_two_holders(() => {
     write_file("cod/holders.csv", "holder,group,shares,closed\nAnn,North,2,\nBo,South,0,yes\n")
