@@ -391,6 +391,59 @@ test "a first season opens from headings alone" with scenarios {
   })
 }
 
+const line_break = "a quote isn't closed on this line. Remove the line break or the stray quote"
+
+test "two stray quotes don't lose a landing, whatever commas are between them" with scenarios {
+  with_example(() => {
+    write_file(
+      "cod/landings.csv",
+      """
+        season,holder,form,weight_kg,note
+        2026,Cormorant Ltd,gutted,120400.5,"late, see log
+        2026,Cormorant Ltd,filleted,18200,mesh 6"
+        """,
+    )
+    expect_every_command_refuses("landings.csv, line 2: {line_break}")
+  })
+}
+
+test "ditto marks in three columns don't lose a landing or a transfer" with scenarios {
+  (file, headings, rows) = each(
+    (
+      "landings.csv",
+      "season,holder,form,weight_kg",
+      ["2026,Ann,whole,38000.25", "2026,Bo,gutted,8000.5", "2026,Bo,whole,13000"],
+    ),
+    (
+      "transfers.csv",
+      "season,kind,from_holder,to_holder,amount_kg",
+      ["2026,lease,Ann,Bo,1", "2026,lease,Ann,Bo,2", "2026,lease,Ann,Bo,3"],
+    ),
+  )
+  with_two_holders(() => {
+    write_file(
+      "cod/{file}",
+      """
+        {headings},port,vessel,buyer
+        {rows[0]},Lerwick,Shag,Hay
+        {rows[1]},",","
+        {rows[2]},",","
+        """,
+    )
+    expect_every_command_refuses("{file}, line 3: {line_break}")
+  })
+}
+
+test "a real note of two lines is refused too, since it can't be told from those" with scenarios {
+  with_two_holders(() => {
+    write_file(
+      "cod/holders.csv",
+      "holder,group,shares,address\nAnn,North,2,\"5 Quay Road\nLerwick\"\nBo,South,1,\n",
+    )
+    expect_every_command_refuses("holders.csv, line 2: {line_break}")
+  })
+}
+
 fn write_transfers(rows: [Text]) {
   write_file("cod/transfers.csv", "season,kind,from_holder,to_holder,amount_kg\n{rows.join("\n")}")
 }
