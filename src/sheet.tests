@@ -52,3 +52,56 @@ test "a heading or a note may still have several lines, and commas" {
     "name,kg,\"Postal\naddress\"\nAnn,1,\"Unit 2, 5 Quay Road, Docks\nLerwick, Shetland\"\n"
   ) == "Ann=1;"
 }
+
+// What reading a sheet should come to: each line is read with nothing but the headings for company,
+// so no line can affect another. Empty lines stand in for the rest, to keep its number.
+fn read_each_line_alone(lines: [Text]) -> Text {
+  var rows = ""
+  for i, line in lines {
+    outcome = read_weights(if i == 0 { line } else { "{lines[0]}{"\n".repeat(i)}{line}" })
+    if outcome.starts_with("a.csv") { return outcome }
+
+    rows.add(outcome)
+  }
+
+  rows
+}
+
+table Note       | typed: Str {
+  empty          | ""
+  plain          | "x"
+  ditto          | `"`
+  opening        | `"x`
+  closing        | `x"`
+  opening_comma  | `"x, y`
+  closing_comma  | `x, y"`
+  quoted_comma   | `"x, y"`
+  doubled_quotes | `"6"""`
+}
+
+// The sheet has an ignored column at each end, and `notes` fill those, starting with the headings.
+fn expect_lines_read_apart(notes: [(Note, Note)], ending: Str) {
+  lines = List.filled_by(notes.size, i => {
+    middle = if i == 0 { "name,kg" } else { "Ann,{i}" }
+    "{notes[i].0.typed},{middle},{notes[i].1.typed}"
+  })
+
+  expect read_weights(lines.join(ending)) == read_each_line_alone(lines)
+}
+
+test "whatever quotes two lines have, each is read as its own row or refused at its line" {
+  (above, ending) = (each(0, 1), each("\n", "\r\n"))
+  pairs = Note.all.flat_map(left => Note.all.map(right => (left, right)))
+  for first in pairs {
+    for second in pairs {
+      expect_lines_read_apart(
+        List.filled(above, (Note.empty, Note.empty)) + [first, second],
+        ending,
+      )
+    }
+  }
+}
+
+test "so is each line of any sheet" (rows: List<(Note, Note)>) {
+  expect_lines_read_apart([(Note.empty, Note.empty)] + rows, each("\n", "\r\n"))
+}
