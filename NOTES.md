@@ -31,6 +31,7 @@
     allocations together.
 14. Closing an account changes no other holder's kilograms, no base allocation and no reserve.
 15. With nobody marked as closed, every answer is what it would be with no `closed` column.
+16. Every line of a sheet is read as its own row, or is blank, or the run is refused.
 
 ## Other rules
 
@@ -85,9 +86,8 @@
   percentage, too many decimal places are refused, and not rounded, unless the extra ones are zeros.
 - No two columns may have the same heading, even if they're ignored.
 - A file can't be a link that leads out of the season's folder.
-- A cell in an ignored column may have several lines, unless its commas fall just as if it had
-  swallowed the end of one row and the start of another. That's refused as a stray quote, and so is
-  a heading of several lines in a sheet with no rows.
+- A line break in a cell is an LF or a CR, even in a row that's otherwise blank. Other separators,
+  such as U+2028, end no line, and are allowed in an ignored cell.
 - The run stops at the first mistake, names its file and any line, and prints nothing else.
 - A landing's season column alone says when it counts. Dates are ignored, and two equal rows are two
   landings.

@@ -87,8 +87,7 @@ test "a mistake in the files stops the run before anything is printed" with scen
 test "ditto marks in a column that's ignored don't hide a landing" with scenarios {
   with_example(() => {
     add_row("cod/landings.csv", "2026,\",Ida Dunn,whole,5000\n2026,\",Aurora Trawl,whole,1")
-    expect run_command("balances cod")
-      == refusal(1, "landings.csv, line 12: a stray quote joins this row to a later one")
+    expect run_command("balances cod") == refusal(1, "landings.csv, line 12: {line_break}")
   })
 }
 

@@ -18,30 +18,35 @@ pub type Row { file: Str, reader: read csv.Reader }
 
 pub fn Sheet.problem(self, message: Str) -> Problem { Problem { file: @file, line: none, message } }
 
+// Two stray quotes make one cell of all the rows between them, and that can't be told from a note
+// of several lines. So the headings and each row have to be on one line.
+fn Sheet.line_break(self, line: Int) -> Problem {
+  message = "a quote isn't closed on this line. Remove the line break or the stray quote"
+  Problem { file: @file, line, message }
+}
+
+fn Sheet.check_one_line(self, cells: [Text], line: Int) {
+  if cells.any(cell => cell.has('\n') or cell.has('\r')) { fail @line_break(line) }
+}
+
+fn ends_inside_quotes(line: Str) -> Bool {
+  _ = csv.rows(line, ',') catch error { return error.kind is :unclosed_quote }
+  false
+}
+
+// A row that runs past its first line may go wrong on a later one, but the break came first.
 fn Sheet.malformed(self, error: csv.ParseError) -> Problem {
-  Problem { file: @file, line: error.line, message: "{error.kind.message()}" }
-}
-
-fn Sheet.stray_quote(self, line: Int) -> Problem {
-  Problem { file: @file, line, message: "a stray quote joins this row to a later one" }
-}
-
-// Two stray quotes, such as ditto marks, make one cell of all that's between them. Unlike a note of
-// several lines, that cell starts with the rest of one row, and ends with the start of another.
-fn Sheet.check_quotes(self, cells: [Text], line: Int) {
-  for column, cell in cells {
-    (before, some(last_line)) = cell.cut_last('\n') else continue
-    (first_line, _) = before.cut('\n')
-    if first_line.count(",") == cells.size - 1 - column and last_line.count(",") == column {
-      fail @stray_quote(line)
-    }
+  if @text.lines().first_items(error.line).find_where(ends_inside_quotes) is some(index) {
+    return @line_break(index + 1)
   }
+
+  Problem { file: @file, line: error.line, message: "{error.kind.message()}" }
 }
 
 fn Sheet.reader(self) -> csv.Reader {
   var reader = csv.named_reader(@text, ',') catch e { fail @malformed(e) }
+  @check_one_line(reader.names, reader.line)
   reader.rename_columns(name => name.trim().lower_ascii()) catch e { fail @malformed(e) }
-  @check_quotes(reader.names, reader.line)
   reader
 }
 
@@ -53,17 +58,10 @@ pub fn Sheet.each_row(self, columns: [Str], handle: fn(Row) fails Problem) {
     if not @has_column(column) { fail @problem("there's no {column} column") }
   }
 
-  var reader = @reader(), has_rows = false
-  headings_line = reader.line
+  var reader = @reader()
   while reader.next() catch e { fail @malformed(e) } {
-    has_rows = true
-    @check_quotes(reader.row, reader.line)
+    @check_one_line(reader.row, reader.line)
     if not reader.row.all(cell => cell.is_blank()) { handle(Row { file: @file, reader }) }
-  }
-
-  // If a heading swallowed every row, none is left to show how many columns there should be.
-  if not has_rows and reader.names.any(name => name.contains("\n")) {
-    fail @stray_quote(headings_line)
   }
 }
 

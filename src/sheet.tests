@@ -10,6 +10,10 @@ fn read_weights(text: Str) -> Text {
   rows
 }
 
+fn line_break_at(line: Int) -> Text {
+  "a.csv, line {line}: a quote isn't closed on this line. Remove the line break or the stray quote"
+}
+
 test "a sheet is read as a spreadsheet saves it" {
   expect read_weights("\u{feff}Note, KG ,Name\r\nx, 5 , Ann \r\n,,\r\n\r\n,7,\"Bo, Ltd\"\r\n")
     == "Ann=5;Bo, Ltd=7;"
@@ -33,7 +37,8 @@ test "kilograms are never guessed at" {
 
 test "a name is one line that isn't blank" {
   expect read_weights("name,kg\n ,1\n") == "a.csv, line 2: name is blank"
-  expect read_weights("name,kg\n\"A\nB\",1\n")
+  expect read_weights("name,kg\n\"A\nB\",1\n") == line_break_at(2)
+  expect read_weights("name,kg\nA\u{2028}B,1\n")
     == "a.csv, line 2: name has a line break or another control character"
 }
 
@@ -47,10 +52,27 @@ test "wherever two stray quotes are, the sheet is refused or every row is read" 
   expect outcome.starts_with("a.csv") or outcome == "Ann=1;Bo=2;Cy=3;"
 }
 
-test "a heading or a note may still have several lines, and commas" {
-  expect read_weights(
-    "name,kg,\"Postal\naddress\"\nAnn,1,\"Unit 2, 5 Quay Road, Docks\nLerwick, Shetland\"\n"
-  ) == "Ann=1;"
+test "a line break in any cell is a mistake at the line where its row begins" {
+  gap = each("\n", "\r\n", "\r", "\n\n")
+  (rest, line) = each(
+    ("name,kg,\"Postal{gap}address\"\nAnn,1,x", 1),
+    ("name,\"kg{gap}\"", 1),
+    ("\n\nname,kg,\"kg{gap}\"", 3),
+    ("name,kg,note\nAnn,1,\"5 Quay Road, Docks{gap}Lerwick, Shetland\"", 2),
+    ("name,kg\nAnn,1\n\nBo,\"{gap}2\"", 4),
+    ("name,kg\n,\"{gap}\"", 2),
+  )
+  expect read_weights("{each("", "\u{feff}")}{rest}") == line_break_at(line)
+}
+
+test "a stray quote is reported at its own line, and not where the reading goes wrong" {
+  later = each("Bo,2,x", `Bo,2,"x"`, `Bo",2,x`)
+  expect read_weights("name,kg,note\nAnn,1,\"x\nCy,3,x\n{later}\n") == line_break_at(2)
+}
+
+test "a cell may still have quoted commas and doubled quotes" {
+  expect read_weights("name,kg,\"Road, town\"\nAnn,1,\"late, see log\"\nBo,2,\"mesh 6\"\"\"\n")
+    == "Ann=1;Bo=2;"
 }
 
 // What reading a sheet should come to: each line is read with nothing but the headings for company,
