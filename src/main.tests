@@ -443,6 +443,61 @@ test "a real note of two lines is refused too, since it can't be told from those
   })
 }
 
+fn enter_total_weight(total: Str) {
+  replace_in("cod/season.csv", "carryover_percent\n", "carryover_percent,total_weight_kg\n")
+  replace_in("cod/season.csv", ",10\n", ",10,{total}\n")
+}
+
+test "with the register's total, a landings.csv that has lost its last rows is refused"
+    with scenarios {
+  with_example(() => {
+    enter_total_weight("639251.05")
+    expect printed("summary cod") == expected_summary
+
+    complete = read_file("cod/landings.csv") else panic("the example has that file")
+    write_file("cod/landings.csv", complete.lines()[..7].join("\n"))
+    expect_every_command_refuses(
+      "landings.csv: weight_kg adds up to 491650.75, but total_weight_kg in season.csv is 639251.05"
+    )
+  })
+}
+
+// Ann has 2,000 kg unused, and Bo an overrun of 3,001 kg.
+fn with_three_landings(scene: fn()) {
+  with_two_holders(() => {
+    replace_in("cod/last_season.csv", "Bo,0,3000", "Bo,20000,0")
+    write_file(
+      "cod/landings.csv",
+      """
+        season,holder,form,weight_kg,note
+        2026,Ann,whole,38000.25,"late, see log"
+        2026,Bo,gutted,8000.5,"mesh 6\"\"\"
+        2026,Bo,whole,13000,
+        """,
+    )
+    scene()
+  })
+}
+
+const balances_of_three_landings: List<Text> = [
+  "2027,Ann,50000,2000,0,52000,0,73999,0", "2027,Bo,25000,0,3001,21999,0,73999,0",
+]
+
+test "a wrong total is reported after a bad landing, and before a broken limit" with scenarios {
+  with_three_landings(() => {
+    enter_total_weight("59000.75")
+    expect printed("balances cod").lines()[1..].map(line => "{line}") == balances_of_three_landings
+
+    replace_in("cod/landings.csv", "\n2026,Bo,whole,13000,", "")
+    write_transfers(["2026,lease,Ann,Bo,40001"])
+    expect_every_command_refuses(
+      "landings.csv: weight_kg adds up to 46000.75, but total_weight_kg in season.csv is 59000.75"
+    )
+    add_row("cod/landings.csv", "\n2026,Bo,smoked,99999,")
+    expect_every_command_refuses(`landings.csv, line 4: form "smoked" isn't in factors.csv`)
+  })
+}
+
 fn write_transfers(rows: [Text]) {
   write_file("cod/transfers.csv", "season,kind,from_holder,to_holder,amount_kg\n{rows.join("\n")}")
 }
