@@ -1,4 +1,4 @@
-import ./samples { Sample, records_of }
+import ./samples { Landing, Sample, records_of }
 import ./transfers { Totals }
 
 // A valid set of records, with any rows added to its sheets.
@@ -474,3 +474,60 @@ test "any other mark is a mistake at its line" {
 test "every mark in the sheets reaches the fishery" {
   expect_read_back(samples.draw_with_closures(u64(each(0..samples.fixed_seeds))))
 }
+
+fn Records.with_total_weight(self, total: Str) -> Records {
+  [headings, row] = @season.text.lines() else panic("there's one season")
+  text = "{headings},total_weight_kg\n{row},{total}"
+  Records { ..self, season: Sheet { file: @season.file, text } }
+}
+
+fn Sample.grams(self) -> Int {
+  @holders().sum(holder => holder.landings.sum(landing => landing.grams))
+}
+
+// The sample with one landing lost, entered twice, a gram out, or in another form, in every way.
+fn landing_slips(sample: Sample) -> List<Sample> {
+  var slips = List<Sample>()
+  for g, group in sample.groups {
+    for h, holder in group.holders {
+      for i, landing in holder.landings {
+        others = holder.landings[..i] + holder.landings[i + 1..]
+        changed: List<List<Landing>> = [
+          [],
+          [landing, landing],
+          [Landing { ..landing, grams: landing.grams + 1 }],
+          [Landing { ..landing, grams: max(landing.grams - 1, 0) }],
+          [Landing { ..landing, form: sample.forms[0] }],
+        ]
+        for entered in changed {
+          var slip = copy sample
+          slip.groups[g].holders[h].landings = others + entered
+          slip.mark_if_idle()
+          slips.push(slip)
+        }
+      }
+    }
+  }
+
+  slips
+}
+
+fn expect_total_decides(sample: Sample) {
+  total = samples.decimal(sample.grams(), 3)
+  for entered in [sample] + landing_slips(sample) {
+    sheets = records_of(entered.files()).with_total_weight(total)
+    if entered.grams() == sample.grams() {
+      expect sheets.fishery() == entered.fishery()
+    } else {
+      sum = samples.decimal(entered.grams(), 3)
+      expect sheets.refusal()
+        == "landings.csv: weight_kg adds up to {sum}, but total_weight_kg in season.csv is {total}"
+    }
+  }
+}
+
+test "with a total, a season opens just if its weights add up to that, and then as it would without" {
+  expect_total_decides(samples.draw(u64(each(0..10))))
+}
+
+test "so does any sample's season" (seed: u64) { expect_total_decides(samples.draw(seed)) }
