@@ -32,6 +32,7 @@
 14. Closing an account changes no other holder's kilograms, no base allocation and no reserve.
 15. With nobody marked as closed, every answer is what it would be with no `closed` column.
 16. Every line of a sheet is read as its own row, or is blank, or the run is refused.
+17. With a total weight entered, no season opens on landings that add up to anything else.
 
 ## Other rules
 
@@ -70,6 +71,8 @@
 - A bad row in any sheet is reported before a broken limit, and that before an account that can't be
   closed. The holder who's named for either is the first in order of name in the whole fishery,
   whatever their group.
+- A wrong total weight is reported after any bad row of landings.csv, and before its having no rows,
+  or anything in transfers.csv.
 - A holder with any transfer has all four totals and what they held on their statement, even those
   that are 0 or that cancel out.
 - A transfers.csv with no headings is a mistake, and one that's a link to nothing can't be read.

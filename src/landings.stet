@@ -23,6 +23,13 @@ pub fn read_weight(text: Str) -> Weight? { Weight.of(try AnyWeight.read(text)) }
 
 pub fn read_factor(text: Str) -> Factor? { Factor.of(try AnyFactor.read(text)) }
 
+// Writes a weight as staff do. A sum of many weights may be more than one Weight can hold.
+pub fn grams_as_kg(grams: i128) -> Text {
+  require grams >= 0
+
+  "{grams / 1000}.{Int(grams % 1000).zero_pad(3)}".without_trailing_zeros()
+}
+
 // Returns none if the weight is too large to hold.
 pub fn Landed.whole_weight(self) -> WholeWeight? {
   claim (result is none) == (@weight.units * @factor.units > Int.max_value())

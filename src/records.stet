@@ -1,5 +1,5 @@
 // Checks the office's sheets against each other, and builds a Fishery from them.
-import ./landings { Factor, Landed }
+import ./landings { Factor, Landed, Weight }
 import ./names { name_key }
 import ./season { Fishery, Group, Holder, Terms }
 import ./settlement { LastSeason }
@@ -44,6 +44,10 @@ fn read_year(row: Row) -> u16 {
   row.number("season", "a year", cell => u16.of(try cell.to_int()))
 }
 
+fn read_weight(row: Row, column: Str) -> Weight {
+  row.number(column, "0 or more, with at most 3 decimal places", landings.read_weight)
+}
+
 // Balances, landings or transfers that are left over from an earlier year would count twice.
 fn check_season(row: Row, terms: Terms) {
   year = read_year(row)
@@ -52,8 +56,10 @@ fn check_season(row: Row, terms: Terms) {
   }
 }
 
-fn Records.read_terms(self) -> Terms {
-  var terms: Terms? = none
+// Also returns what the landings have to add up to, if staff have entered that.
+fn Records.read_season(self) -> (Terms, Weight?) {
+  has_total = @season.has_column("total_weight_kg")
+  var terms: Terms? = none, total_weight: Weight? = none
   @season.each_row(["season", "allowable_catch_kg", "reserve_kg", "carryover_percent"], row => {
     if terms is not none { fail row.problem("there can be only one season") }
     allowable_catch = row.kg("allowable_catch_kg")
@@ -68,9 +74,11 @@ fn Records.read_terms(self) -> Terms {
       reserve,
       carryover_percent: row.percent("carryover_percent"),
     }
+
+    if has_total { total_weight = read_weight(row, "total_weight_kg") }
   })
 
-  terms else fail @season.problem("there's no season below the headings")
+  (terms else fail @season.problem("there's no season below the headings"), total_weight)
 }
 
 fn Records.read_groups(self) -> Map<Text, Group> {
@@ -193,7 +201,14 @@ fn Records.add_landings(
   edit accounts: Map<Text, Account>,
   forms: Map<Text, Form>,
   terms: Terms,
+  total_weight: Weight?,
 ) {
+  // With a total entered, what the holders are charged for adds up to exactly that.
+  claim if succeeds and total_weight is some(total) {
+    accounts.values().sum(account => account.holder.landed.sum(each => each.weight.units))
+      == total.units
+  }
+
   @landings.each_row(["season", "holder", "form", "weight_kg"], row => {
     check_season(row, terms)
     key = known_key(row, "holder", accounts, @holders)
@@ -205,8 +220,7 @@ fn Records.add_landings(
     }
 
     form = forms.get(known_key(row, "form", forms, @factors)) else panic("the key is known")
-    weight =
-      row.number("weight_kg", "0 or more, with at most 3 decimal places", landings.read_weight)
+    weight = read_weight(row, "weight_kg")
     if edit account.holder.landed.first_where(each => each.form == form.name) is some(landed) {
       landed.weight = landed.weight.checked_add(weight)
         else fail row.problem("the weights are too large to add up")
@@ -215,11 +229,24 @@ fn Records.add_landings(
     }
   })
 
+  if total_weight is some(total) { @check_total_weight(accounts, total) }
+
   // With no rows, nothing says which season the sheet is from.
   if accounts.all((_, account) => account.holder.landed.is_empty())
       and accounts.any((_, account) => account.holder.last.allocation > 0) {
     fail @landings.problem(
       "it has no rows, but {@last_season.file} has allocations. If nothing was landed, enter one landing of weight 0"
+    )
+  }
+}
+
+// The total comes from the office's register, so it shows that a landing was lost or added.
+fn Records.check_total_weight(self, accounts: Map<Text, Account>, total: Weight) {
+  grams =
+    accounts.values().sum(account => account.holder.landed.sum(each => i128(each.weight.units)))
+  if grams != total.units {
+    fail @landings.problem(
+      "weight_kg adds up to {landings.grams_as_kg(grams)}, but total_weight_kg in {@season.file} is {landings.grams_as_kg(total.units)}"
     )
   }
 }
@@ -260,11 +287,11 @@ fn Records.read_transfers(self, accounts: Map<Text, Account>, terms: Terms) -> L
 
 // Everything is put in order of name, so that the order of the rows never decides a tie.
 pub fn Records.fishery(self) -> Fishery {
-  terms = @read_terms()
+  (terms, total_weight) = @read_season()
   var groups = @read_groups()
   var accounts = @read_holders(groups)
   @add_last_season(edit accounts, terms)
-  @add_landings(edit accounts, @read_factors(), terms)
+  @add_landings(edit accounts, @read_factors(), terms, total_weight)
   ledger = @read_transfers(accounts, terms)
 
   for key in accounts.keys().sorted() {

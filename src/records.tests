@@ -531,3 +531,32 @@ test "with a total, a season opens just if its weights add up to that, and then 
 }
 
 test "so does any sample's season" (seed: u64) { expect_total_decides(samples.draw(seed)) }
+
+test "a total is written like a landed weight" {
+  expect records().with_total_weight(each("10.5", " 10.500 ", "010.50000")).refusal() == "accepted"
+}
+
+test "any other total is a mistake at its line, and so is a blank one" {
+  cell = each("", "-10.5", "+10.5", "1e1", "10.5001", "10.5 kg", "n/a", "9223372036854776")
+  expect records().with_total_weight(cell).refusal()
+    == "season.csv, line 2: total_weight_kg must be 0 or more, with at most 3 decimal places, but is \"{cell}\""
+}
+
+test "a total of 0 is checked, and so is a landings.csv with no rows" {
+  var sheets = records()
+  expect sheets.with_total_weight("0").refusal()
+    == "landings.csv: weight_kg adds up to 10.5, but total_weight_kg in season.csv is 0"
+  sheets.landings.text = "season,holder,form,weight_kg"
+  expect sheets.with_total_weight("100").refusal()
+    == "landings.csv: weight_kg adds up to 0, but total_weight_kg in season.csv is 100"
+  expect sheets.with_total_weight("0").refusal().starts_with("landings.csv: it has no rows")
+}
+
+test "both figures are given even if the weights add up to more than one weight can be" {
+  sheets = records(
+    factors: "whole,1",
+    landed: "2026,Bo,gutted,9000000000000000\n2026,Bo,whole,9000000000000000.001",
+  )
+  expect sheets.with_total_weight("0.01").refusal()
+    == "landings.csv: weight_kg adds up to 18000000000000010.501, but total_weight_kg in season.csv is 0.01"
+}

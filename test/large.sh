@@ -23,6 +23,17 @@ awk -v holders="$holders" 'BEGIN {
   }
 }'
 
+# The landings have to add up to the register's total, to the gram.
+total=$(awk -F, 'NR > 1 { kg += $4 } END { printf "%.0f", kg }' big/landings.csv)
+mv big/season.csv terms.csv
+enter_total() { sed "1s/$/,total_weight_kg/; 2s/$/,$1/" terms.csv > big/season.csv; }
+enter_total "$total.001"
+code=0
+"$PROGRAM" summary big 2> err || code=$?
+[ "$code" = 1 ]
+grep -q "landings.csv: weight_kg adds up to $total, but" err
+enter_total "$total"
+
 "$PROGRAM" summary big > summary
 grep -q 'held at its cap in round 3' summary
 "$PROGRAM" statements big > statements
