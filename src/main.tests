@@ -498,6 +498,40 @@ test "a wrong total is reported after a bad landing, and before a broken limit" 
   })
 }
 
+// Lists Northern Seafoods twice, under these names, with one of its holders in each.
+fn split_northern_seafoods(first: Str, second: Str) {
+  replace_in("cod/groups.csv", "Northern Seafoods,30", "{first},30\n{second},30")
+  replace_in("cod/holders.csv", "Trawl,Northern Seafoods", "Trawl,{first}")
+  replace_in("cod/holders.csv", "Fishing,Northern Seafoods", "Fishing,{second}")
+}
+
+test "another kind of hyphen or apostrophe doesn't give a group a second cap" with scenarios {
+  (first, second) = each(("Northern Co-op", "Northern Co\u{2011}op"), ("O'Neil", "O’Neil"))
+  with_example(() => {
+    split_northern_seafoods(first, second)
+    expect_every_command_refuses("groups.csv, line 3: group \"{second}\" is listed twice")
+  })
+}
+
+test "a Cyrillic letter among Latin ones doesn't give a group a second cap" with scenarios {
+  (first, second) = each(("Northern Seafoods", "North\u{435}rn Seafoods"), ("North", "N\u{43e}rth"))
+  with_example(() => {
+    split_northern_seafoods(first, second)
+    expect_every_command_refuses(
+      "groups.csv, line 3: group \"{second}\" has a Latin letter next to a Greek or Cyrillic one, so it could pass for another name"
+    )
+  })
+}
+
+test "--holder and the order of name go by the plain hyphen and apostrophe" with scenarios {
+  with_two_holders(() => {
+    for name in ["Oa", "O\u{2013}b", "O-a", "O’Neil"] { add_newcomer(name, "South", 0) }
+    expect name_cells("balances cod")[3..] == ["O’Neil", "O-a", "O\u{2013}b", "Oa"]
+    expect printed(`statements cod --holder "o'neil"`).lines()[1] == "   Holder: O’Neil"
+    expect printed("statements cod --holder O\u{2212}a").lines()[1] == "   Holder: O-a"
+  })
+}
+
 fn write_transfers(rows: [Text]) {
   write_file("cod/transfers.csv", "season,kind,from_holder,to_holder,amount_kg\n{rows.join("\n")}")
 }
