@@ -162,8 +162,8 @@ const dotted: List<Text> = ["0.5", "25.000", "25000.0", "0.", ".0"]
 // For each column of each sheet, what mustn't be accepted there. A blank is tried in all of them.
 table mistakes(column: Str) -> List<Text> {
   "season"                             => ["2026.5", "-2026", "+2026", "67562"]
-  "holder" or "group" or "form"        => ["a\tb", "a\u{202e}b"]
-  "from_holder" or "to_holder"         => ["a\tb", "nobody"]
+  "holder" or "group" or "form"        => ["a\tb", "a\u{202e}b", "a\u{435}"]
+  "from_holder" or "to_holder"         => ["a\tb", "nobody", "a\u{435}"]
   "kind"                               => ["sale", "leases", "lease debt", "0"]
   "amount_kg"                          => ["0", "00", "-1", "+1", "1e2", `"1,000"`, "9223372036854775808"] + dotted
   "shares"                             => ["-1", "+1", "1e2", "0.000000001", "92233720369"]
@@ -273,28 +273,96 @@ fn lookalikes(name: Str) -> List<Text> {
   spellings
 }
 
-test "names that look the same are the same, in every sheet" {
-  (groups, holders, factors) = ("A b,5", "A b,A b,1", "A b,2")
+// Gives a group, a holder and a form the same name. Each other spelling can't be listed beside it,
+// and can be used to refer to it.
+fn expect_one_name(name: Str, spellings: [Text]) {
+  (groups, holders, factors) = ("{name},5", "{name},{name},1", "{name},2")
   plain = records(
     groups: groups,
     holders: holders,
     factors: factors,
-    last: "2026,A b,0,9",
-    landed: "2026,A b,A b,3",
+    last: "2026,{name},0,9",
+    landed: "2026,{name},{name},3",
   ).fishery()
-  for name in lookalikes("A b") {
-    expect records(groups: "{groups}\n{name},5").refusal().ends_with("is listed twice")
-    expect records(holders: "A b,South,1\n{name},South,1").refusal().ends_with("is listed twice")
-    expect records(factors: "{factors}\n{name},2").refusal().ends_with("is listed twice")
+  for other in spellings {
+    expect records(groups: "{groups}\n{other},5").refusal().ends_with("is listed twice")
+    expect records(holders: "{name},South,1\n{other},South,1")
+      .refusal()
+      .ends_with("is listed twice")
+    expect records(factors: "{factors}\n{other},2").refusal().ends_with("is listed twice")
     expect records(
       groups: groups,
-      holders: "A b,{name},1",
+      holders: "{name},{other},1",
       factors: factors,
-      last: "2026,{name},0,9",
-      landed: "2026,{name},{name},3",
+      last: "2026,{other},0,9",
+      landed: "2026,{other},{other},3",
     ).fishery() == plain
   }
 }
+
+test "names that look the same are the same, in every sheet" {
+  expect_one_name("A b", lookalikes("A b"))
+}
+
+const hyphens = "-\u{2010}\u{2011}\u{2012}\u{2013}\u{2014}\u{2015}\u{2212}"
+const apostrophes = "'\u{2018}\u{2019}\u{2bc}"
+
+test "every kind of hyphen and of apostrophe is the same, wherever it is in a name" {
+  name = each("O'Neil Co-op", "'t Hoen", "Dunns' - '88", "-'a-'b")
+  spellings = hyphens.char_list().flat_map(hyphen => {
+    apostrophes.char_list().map(mark => name.replace("-", "{hyphen}").replace("'", "{mark}"))
+  })
+
+  for spelling in spellings { expect_one_name(spelling, spellings) }
+}
+
+// Each kind has capitals, accented letters, and letters from beyond its alphabet's first block.
+table Piece | choices: Str {
+  latin     | "eOéßＡ"
+  greek     | "οΑάἀ"
+  cyrillic  | "еОйԛ"
+  unseen    | "\u{301}\u{323}\u{483}\u{20dd}\u{ad}\u{200b}\u{3164}\u{fe0f}"
+  other     | " -'\u{2bc}.7µ鱈ա"
+}
+
+// Names that have these pieces in order, and between them use every choice of each.
+fn names_of(pieces: [Piece]) -> List<Text> {
+  List.filled_by(9, n => {
+    var name = "1"
+    for i, piece in pieces {
+      choices = piece.choices.char_list()
+      name.push_char(choices[(n + i) % choices.size])
+    }
+
+    name
+  })
+}
+
+fn expect_refused_if_mixed(pieces: [Piece]) {
+  seen = pieces.filter(piece => piece != :unseen).map(piece => piece.name).join(" ")
+  is_mixed = ["latin greek", "latin cyrillic", "greek latin", "cyrillic latin"].any(
+    pair => seen.contains(pair)
+  )
+  for name in names_of(pieces) {
+    for (sheets, place) in [
+      (records(groups: "{name},5"), "groups.csv, line 3: group"),
+      (records(holders: "{name},South,1", last: "2026,{name},0,0"), "holders.csv, line 3: holder"),
+      (records(factors: "{name},2"), "factors.csv, line 3: form"),
+    ] {
+      if is_mixed {
+        expect sheets.refusal().starts_with("{place} \"{name.trim()}\" has a Latin letter next to")
+      } else {
+        expect sheets.refusal() == "accepted"
+      }
+    }
+  }
+}
+
+test "a name is refused just if a reader would see a Latin letter next to a Greek or Cyrillic one" {
+  expect_refused_if_mixed([each(Piece.all), each(Piece.all), each(Piece.all)])
+}
+
+test "so is a name of any length" (pieces: List<Piece>) { expect_refused_if_mixed(pieces) }
 
 test "a name that looks blank is blank" {
   for name in invisibles + gaps {
