@@ -77,14 +77,14 @@
   that are 0 or that cancel out.
 - A transfers.csv with no headings is a mistake, and one that's a link to nothing can't be read.
   Neither counts as absent.
-- Names of holders, groups and forms match whatever their case, their invisible characters, the
-  spaces at their ends, and the kind and number of spaces between their words.
-- The "order of name" ignores the same things, and goes character by character, so h10 comes before
-  h2, and Zed before Ása.
+- The "order of name" ignores all that matching does, and goes character by character, so h10 comes
+  before h2, and Zed before Ása.
+- Anything but an accent or an invisible character keeps a Latin letter apart from a Greek or
+  Cyrillic one, even a hyphen or a digit. Greek may be next to Cyrillic.
 - A name can't be blank, or contain a line break or another control character.
 - In `balances` and `settlement`, a name that a spreadsheet would run as a formula gets a ' before
-  it. So a ' that doesn't follow a word is ignored when names are matched. Other reports print a
-  name as it was typed.
+  it. So an apostrophe of any kind that doesn't follow a word is ignored when names are matched.
+  Other reports print a name as it was typed.
 - A number has no sign, exponent or thousands separator. In a weight, a share, a factor or a
   percentage, too many decimal places are refused, and not rounded, unless the extra ones are zeros.
 - No two columns may have the same heading, even if they're ignored.

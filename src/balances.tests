@@ -46,7 +46,8 @@ fn keeps_debt_or_is_refused(name: Str) -> Bool {
 }
 
 test "a debt follows every short name that's made of the signs which a spreadsheet acts on" {
-  signs: List<Text> = ["", "'", "=", "-", "+", "@", ",", ";", "\"", " ", "\u{a0}", "1"]
+  set_time_limit(120s)
+  signs = [""] + "'’=-\u{2212}+@,;\" \u{a0}1".char_list().map(sign => "{sign}")
   for a in signs {
     for b in signs {
       for c in signs {

@@ -1,18 +1,31 @@
 // Decides when two spellings name the same holder, group or form.
 import unicode
 
+// Word processors put these in place of the keyboard's hyphen and apostrophe.
+table plain(c: Char) -> Char {
+  '\u{2010}'..='\u{2015}' or '\u{2212}' => '-'
+  '\u{2018}' or '\u{2019}' or '\u{2bc}' => '\''
+  else                                  => c
+}
+
+fn is_accent(c: Char) -> Bool {
+  unicode.category(c) is :nonspacing_mark | :spacing_mark | :enclosing_mark
+}
+
 fn is_word_part(c: Char) -> Bool {
   c is 'a'..='z' | 'A'..='Z' | '0'..='9' or (c > '\u{7f}' and not c.is_space())
 }
 
 // Names are matched and put in order by their keys. A key leaves out case, and what can't be seen:
-// invisible characters, and the kind and number of spaces. It's empty for a blank name.
+// invisible characters, and the kind and number of spaces. It has one kind of hyphen and one of
+// apostrophe, and it's empty for a blank name.
 //
 // It also leaves out a ' that doesn't follow a word, because the balances put one before whatever a
 // spreadsheet would run as a formula.
 pub fn name_key(name: Str) -> Text {
   var kept = "", is_in_word = false
-  for c in name.chars {
+  for typed in name.chars {
+    c = plain(typed)
     if unicode.is_default_ignorable(c) or (c == '\'' and not is_in_word) { continue }
 
     kept.push_char(c)
@@ -20,4 +33,22 @@ pub fn name_key(name: Str) -> Text {
   }
 
   unicode.name_key(unicode.words(kept).join(" "))
+}
+
+// Greek and Cyrillic have letters that look just like Latin ones, and a word seldom has both unless
+// one is standing in for the other.
+pub fn mixes_alphabets(name: Str) -> Bool {
+  var before: unicode.Script = :common
+  for c in name.chars {
+    if is_accent(c) or unicode.is_default_ignorable(c) { continue }
+
+    script: unicode.Script = if unicode.is_letter(c) { unicode.script(c) } else { :common }
+    if (before, script) is (:latin, :greek | :cyrillic) | (:greek | :cyrillic, :latin) {
+      return true
+    }
+
+    before = script
+  }
+
+  false
 }

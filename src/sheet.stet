@@ -1,7 +1,7 @@
 // Reads the CSV files that staff keep, and says where any mistake is.
 import csv
 import unicode
-import ./names { name_key }
+import ./names { mixes_alphabets, name_key }
 import ./units { Kg, Percent }
 
 pub data Problem { file: Text, line: Int?, message: Text }
@@ -79,6 +79,12 @@ pub fn Row.name(self, column: Str) -> Text {
   if name_key(name).is_empty() { fail @problem("{column} is blank") }
   if name.char_list().any(c => c.is_unsafe_to_print()) {
     fail @problem("{column} has a line break or another control character")
+  }
+
+  if mixes_alphabets(name) {
+    fail @problem(
+      "{column} \"{name}\" has a Latin letter next to a Greek or Cyrillic one, so it could pass for another name"
+    )
   }
 
   name
