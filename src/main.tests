@@ -532,6 +532,33 @@ test "--holder and the order of name go by the plain hyphen and apostrophe" with
   })
 }
 
+test "a Turkish name in capitals doesn't give a group a second cap" with scenarios {
+  (first, second) = each(("Kılıç", "KILIÇ"), ("İpek", "ipek"), ("Kır", "Kir"))
+  with_example(() => {
+    split_northern_seafoods(first, second)
+    expect_every_command_refuses("groups.csv, line 3: group \"{second}\" is listed twice")
+  })
+}
+
+test "a Turkish holder is found by their capitals, and wins a tie as if ı were i" with scenarios {
+  with_two_holders(() => {
+    replace_in("cod/season.csv", "25000", "24999")
+    write_file("cod/groups.csv", "group,cap_percent\nРыба Ltd,100\n")
+    write_file("cod/holders.csv", "holder,group,shares\nKo O'Neil,Рыба Ltd,1\nKılıç,Рыба Ltd,1\n")
+    write_file(
+      "cod/last_season.csv",
+      "season,holder,allocation_kg,owed_kg\n2026,Ko O'Neil,40000,0\n2026,Kılıç,20000,0\n",
+    )
+    write_file(
+      "cod/landings.csv",
+      "season,holder,form,weight_kg\n2026,Ko O’Neil,whole,38000\n2026,KILIÇ,whole,23000\n",
+    )
+    expect printed("balances cod").lines()[1..]
+      == ["2027,Kılıç,37501,0,3000,34501,0,74001,0", "2027,Ko O'Neil,37500,2000,0,39500,0,74001,0"]
+    expect printed("statements cod --holder KILIÇ").lines()[1] == "   Holder: Kılıç"
+  })
+}
+
 fn write_transfers(rows: [Text]) {
   write_file("cod/transfers.csv", "season,kind,from_holder,to_holder,amount_kg\n{rows.join("\n")}")
 }
