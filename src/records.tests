@@ -316,6 +316,11 @@ test "every kind of hyphen and of apostrophe is the same, wherever it is in a na
   for spelling in spellings { expect_one_name(spelling, spellings) }
 }
 
+test "so is every kind of i" {
+  spellings: List<Text> = ["Kir", "KIR", "Kır", "KİR", "KI\u{307}R"]
+  for spelling in spellings { expect_one_name(spelling, spellings) }
+}
+
 // Each kind has capitals, accented letters, and letters from beyond its alphabet's first block.
 table Piece | choices: Str {
   latin     | "eOéßＡ"
