@@ -79,6 +79,7 @@
   Neither counts as absent.
 - The "order of name" ignores all that matching does, and goes character by character, so h10 comes
   before h2, and Zed before Ása.
+- Accents count in a name, whether they're typed apart or not, except for a dot above an i.
 - Anything but an accent or an invisible character keeps a Latin letter apart from a Greek or
   Cyrillic one, even a hyphen or a digit. Greek may be next to Cyrillic.
 - A name can't be blank, or contain a line break or another control character.

@@ -1,10 +1,13 @@
 // Decides when two spellings name the same holder, group or form.
 import unicode
 
-// Word processors put these in place of the keyboard's hyphen and apostrophe.
+const dot_above: Char = '\u{307}'
+
+// Word processors have their own hyphens and apostrophes. In Turkish, I is the capital of ı.
 table plain(c: Char) -> Char {
   '\u{2010}'..='\u{2015}' or '\u{2212}' => '-'
   '\u{2018}' or '\u{2019}' or '\u{2bc}' => '\''
+  'ı'                                   => 'i'
   else                                  => c
 }
 
@@ -17,22 +20,26 @@ fn is_word_part(c: Char) -> Bool {
 }
 
 // Names are matched and put in order by their keys. A key leaves out case, and what can't be seen:
-// invisible characters, and the kind and number of spaces. It has one kind of hyphen and one of
-// apostrophe, and it's empty for a blank name.
+// invisible characters, and the kind and number of spaces. It has one kind of hyphen, apostrophe
+// and i, and it's empty for a blank name.
 //
 // It also leaves out a ' that doesn't follow a word, because the balances put one before whatever a
 // spreadsheet would run as a formula.
 pub fn name_key(name: Str) -> Text {
-  var kept = "", is_in_word = false
-  for typed in name.chars {
-    c = plain(typed)
-    if unicode.is_default_ignorable(c) or (c == '\'' and not is_in_word) { continue }
+  var kept = "", is_in_word = false, is_on_i = false
+
+  // In lower case and with its accents apart, an İ is an i and a dot, however it was typed.
+  for folded in unicode.nfd(unicode.name_key(name)).chars {
+    c = plain(folded)
+    if unicode.is_default_ignorable(c) { continue }
+    if (c == '\'' and not is_in_word) or (c == dot_above and is_on_i) { continue }
 
     kept.push_char(c)
     is_in_word = is_word_part(c)
+    is_on_i = c == 'i' or (is_on_i and is_accent(c))
   }
 
-  unicode.name_key(unicode.words(kept).join(" "))
+  unicode.nfc(unicode.words(kept).join(" "))
 }
 
 // Greek and Cyrillic have letters that look just like Latin ones, and a word seldom has both unless
