@@ -23,7 +23,7 @@ data Form { name: Text, factor: Factor }
 data Account { holder: Holder, group_key: Text, has_last_season: Bool = false }
 
 fn new_key<V>(row: Row, column: Str, listed: Map<Text, V>) -> Text {
-  key = name_key(row.name(column))
+  key = row.key(column)
   if listed.has(key) {
     fail row.problem("{column} \"{row.name(column)}\" is listed twice")
   }
@@ -32,7 +32,7 @@ fn new_key<V>(row: Row, column: Str, listed: Map<Text, V>) -> Text {
 }
 
 fn known_key<V>(row: Row, column: Str, listed: Map<Text, V>, list: Sheet) -> Text {
-  key = name_key(row.name(column))
+  key = row.key(column)
   if not listed.has(key) {
     fail row.problem("{column} \"{row.name(column)}\" isn't in {list.file}")
   }

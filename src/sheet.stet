@@ -73,10 +73,12 @@ fn Row.cell(self, column: Str) -> Str {
   unicode.trim(@reader.get(column) else panic("the sheet has this column"))
 }
 
-// Names are printed in statements, so one mustn't be able to forge a line there.
-pub fn Row.name(self, column: Str) -> Text {
+// Checks a name, and returns the key that it's matched by. Names are printed in statements, so one
+// mustn't be able to forge a line there.
+pub fn Row.key(self, column: Str) -> Text {
   name = @cell(column)
-  if name_key(name).is_empty() { fail @problem("{column} is blank") }
+  key = name_key(name)
+  if key.is_empty() { fail @problem("{column} is blank") }
   if name.char_list().any(c => c.is_unsafe_to_print()) {
     fail @problem("{column} has a line break or another control character")
   }
@@ -87,7 +89,13 @@ pub fn Row.name(self, column: Str) -> Text {
     )
   }
 
-  name
+  key
+}
+
+// Checks a name, and returns it as it was typed.
+pub fn Row.name(self, column: Str) -> Text {
+  _ = @key(column)
+  @cell(column)
 }
 
 // Reads a cell that holds one of a few words, in any case. `parse` gets it in lower case.
