@@ -840,6 +840,18 @@ test "the README's closed account, and the one that has to hand over its debt fi
   })
 }
 
+test "a pasted heading doesn't drop the closed marks" with scenarios {
+  pasted = each("\u{a0}", "\u{200b}", "\u{200b}\u{a0}")
+  with_three_landings(() => {
+    write_file(
+      "cod/holders.csv",
+      "holder,group,shares,closed{pasted}\nAnn,North,2,\nBo,South,1,\nCy,South,0,yes\n",
+    )
+    add_row("cod/last_season.csv", "2026,Cy,10000,0")
+    expect printed("balances cod").lines()[1..].map(line => "{line}") == balances_of_three_landings
+  })
+}
+
 test "the README's two transfers that can leave a debt uncollected are accepted" with scenarios {
   with_account_to_close(() => {
     replace_in("cod/holders.csv", "yes", "no")
