@@ -633,3 +633,48 @@ test "both figures are given even if the weights add up to more than one weight 
   expect sheets.with_total_weight("0.01").refusal()
     == "landings.csv: weight_kg adds up to 18000000000000010.501, but total_weight_kg in season.csv is 0.01"
 }
+
+// Has every optional column. All but `closed` only show by refusing, so `wrong` spoils one total.
+fn sheets_with_every_column(wrong: Str) -> List<samples.File> {
+  [weight, allocation, owed] = ["weight", "allocation", "owed"].map(total => if total == wrong {
+    4
+  } else {
+    3
+  }) else panic("there are three")
+
+  [
+    (
+      "season.csv",
+      "season,allowable_catch_kg,reserve_kg,carryover_percent,total_weight_kg\n2027,9,1,10,{weight}",
+    ),
+    ("groups.csv", "group,cap_percent\nSouth,60"),
+    ("holders.csv", "holder,group,shares,closed\nBo,South,1,\nCy,South,0,yes"),
+    ("factors.csv", "form,factor\nwhole,1"),
+    (
+      "last_season.csv",
+      "season,holder,allocation_kg,owed_kg,total_allocation_kg,total_owed_kg\n2026,Bo,0,3,{allocation},{owed}\n2026,Cy,3,0,{allocation},{owed}",
+    ),
+    ("landings.csv", "season,holder,form,weight_kg\n2026,Bo,whole,3"),
+    ("transfers.csv", "season,kind,from_holder,to_holder,amount_kg\n2026,lease,Cy,Bo,1"),
+  ].map(((name, text)) => samples.File { name, text })
+}
+
+test "headings that look the same are the same, for every column of every sheet" {
+  wrong = each("", "weight", "allocation", "owed")
+  files = sheets_with_every_column(wrong)
+  plain = records_of(files)
+  expect (plain.refusal() == "accepted") == (wrong == "")
+  for f, file in files {
+    (line, rows) = file.text.cut('\n')
+    headings = line.split(',').map(heading => "{heading}")
+    for c, heading in headings {
+      for spelling in lookalikes(heading) {
+        var pasted = copy headings, changed = copy files
+        pasted[c] = spelling
+        changed[f].text = "{pasted.join(",")}\n{rows else ""}"
+        expect records_of(changed).refusal() == plain.refusal()
+        if wrong == "" { expect records_of(changed).fishery() == plain.fishery() }
+      }
+    }
+  }
+}

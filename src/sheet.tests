@@ -29,6 +29,16 @@ test "malformed CSV is refused, with its line" {
   expect read_weights("name,kg,KG\n").starts_with("a.csv, line 1: ")
 }
 
+test "two headings that look the same are refused, so neither column is lost" {
+  expect read_weights("name,kg,{each("kg\u{a0}", "k\u{200b}g", "\u{2060} kg")}\n")
+    == read_weights("name,kg,kg\n")
+}
+
+test "a heading that looks different is another column" {
+  expect read_weights("name,{each("k g", "k\u{a0}g", "'kg", "kg?")}\n")
+    == "a.csv: there's no kg column"
+}
+
 test "kilograms are never guessed at" {
   kg = each("", "-1", "1.5", "5.0", "1E+3", "1 000", ".", "9223372036854775808")
   expect read_weights("name,kg\nAnn,{kg}\n")
