@@ -88,7 +88,9 @@
   Other reports print a name as it was typed.
 - A number has no sign, exponent or thousands separator. In a weight, a share, a factor or a
   percentage, too many decimal places are refused, and not rounded, unless the extra ones are zeros.
-- No two columns may have the same heading, even if they're ignored.
+- No two columns may have headings that match, even if they're ignored.
+- The invisible characters that names and headings ignore are those that Unicode calls "default
+  ignorable". A control character isn't one.
 - A file can't be a link that leads out of the season's folder.
 - A line break in a cell is an LF or a CR, even in a row that's otherwise blank. Other separators,
   such as U+2028, end no line, and are allowed in an ignored cell.

@@ -43,10 +43,21 @@ fn Sheet.malformed(self, error: csv.ParseError) -> Problem {
   Problem { file: @file, line: error.line, message: "{error.kind.message()}" }
 }
 
+// A pasted heading may bring along what nobody can see, and an optional column would then be
+// ignored.
+fn column_name(heading: Str) -> Text {
+  var visible = ""
+  for c in heading.chars {
+    if not unicode.is_default_ignorable(c) { visible.push_char(c) }
+  }
+
+  unicode.trim(visible).lower_ascii()
+}
+
 fn Sheet.reader(self) -> csv.Reader {
   var reader = csv.named_reader(@text, ',') catch e { fail @malformed(e) }
   @check_one_line(reader.names, reader.line)
-  reader.rename_columns(name => name.trim().lower_ascii()) catch e { fail @malformed(e) }
+  reader.rename_columns(column_name) catch e { fail @malformed(e) }
   reader
 }
 
