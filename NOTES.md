@@ -2,11 +2,7 @@
 
 ## Open questions about the spec
 
-1. Should a closed holder who's left in holders.csv need a row in a last_season.csv that lacks a
-   column of totals? The ticket says that the next season opens either way, and it does from the
-   printed `balances`, which have both totals. Without them, a holder who was closed last season
-   looks just like one who's marked now and whose row, with its debt, was lost. So rule 10 is kept,
-   and they need a row with 0 and 0, or to be deleted from holders.csv.
+None.
 
 ## Rules that must always hold
 
@@ -67,6 +63,9 @@
   against rule 3. A holder with both is told of the shares.
 - A closed account gets no carryover, and all that's unused lapses. It has no row in `balances`, but
   is in every other report for as long as holders.csv lists it.
+- If last_season.csv has rows and lacks a column of totals, a closed holder who's left in
+  holders.csv needs a row there, with 0 and 0. Otherwise they'd look just like one who's marked now
+  and whose row, with its debt, was lost (rule 10).
 - The `closed` mark isn't remembered. A holder who's later unmarked is like a newcomer.
 - A bad row in any sheet is reported before a broken limit, and that before an account that can't be
   closed. The holder who's named for either is the first in order of name in the whole fishery,
