@@ -19,6 +19,16 @@ fn is_word_part(c: Char) -> Bool {
   c is 'a'..='z' | 'A'..='Z' | '0'..='9' or (c > '\u{7f}' and not c.is_space())
 }
 
+// Returns `text` without its invisible characters, such as zero-width spaces and soft hyphens.
+pub fn visible(text: Str) -> Text {
+  var kept = ""
+  for c in text.chars {
+    if not unicode.is_default_ignorable(c) { kept.push_char(c) }
+  }
+
+  kept
+}
+
 // Names are matched and put in order by their keys. A key leaves out case, and what can't be seen:
 // invisible characters, and the kind and number of spaces. It has one kind of hyphen, apostrophe
 // and i, and it's empty for a blank name.
@@ -29,9 +39,8 @@ pub fn name_key(name: Str) -> Text {
   var kept = "", is_in_word = false, is_on_i = false
 
   // In lower case and with its accents apart, an İ is an i and a dot, however it was typed.
-  for folded in unicode.nfd(unicode.name_key(name)).chars {
+  for folded in unicode.nfd(unicode.name_key(visible(name))).chars {
     c = plain(folded)
-    if unicode.is_default_ignorable(c) { continue }
     if (c == '\'' and not is_in_word) or (c == dot_above and is_on_i) { continue }
 
     kept.push_char(c)

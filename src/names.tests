@@ -34,6 +34,10 @@ test "the four i's are one letter, whatever accents are on them" {
   }
 }
 
+test "an invisible character between two accents is ignored, even if folding makes one a letter" {
+  expect name_key("α\u{345}\u{200b}\u{301}") == name_key("α\u{345}\u{301}")
+}
+
 test "other accents on an i still count, and so does a dot on another letter" {
   keys = ["iz", "íz", "îz", "ïz", "įz", "ịz", "iż", "iéz", "iėz", "iez"].map(name => name_key(name))
   expect Set.of(keys).size == keys.size

@@ -1,7 +1,7 @@
 // Reads the CSV files that staff keep, and says where any mistake is.
 import csv
 import unicode
-import ./names { mixes_alphabets, name_key }
+import ./names { mixes_alphabets, name_key, visible }
 import ./units { Kg, Percent }
 
 pub data Problem { file: Text, line: Int?, message: Text }
@@ -45,14 +45,7 @@ fn Sheet.malformed(self, error: csv.ParseError) -> Problem {
 
 // A pasted heading may bring along what nobody can see, and an optional column would then be
 // ignored.
-fn column_name(heading: Str) -> Text {
-  var visible = ""
-  for c in heading.chars {
-    if not unicode.is_default_ignorable(c) { visible.push_char(c) }
-  }
-
-  unicode.trim(visible).lower_ascii()
-}
+fn column_name(heading: Str) -> Text { unicode.trim(visible(heading)).lower_ascii() }
 
 fn Sheet.reader(self) -> csv.Reader {
   var reader = csv.named_reader(@text, ',') catch e { fail @malformed(e) }
