@@ -54,6 +54,8 @@ pub fn name_key(name: Str) -> Text {
 // Greek and Cyrillic have letters that look just like Latin ones, and a word seldom has both unless
 // one is standing in for the other.
 pub fn mixes_alphabets(name: Str) -> Bool {
+  if name.is_ascii() { return false }
+
   var before: unicode.Script = :common
   for c in name.chars {
     if is_accent(c) or unicode.is_default_ignorable(c) { continue }
