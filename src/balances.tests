@@ -1,35 +1,19 @@
 import unicode
+import ./folders { Folder }
 import ./records { Records }
-import ./samples { records_of }
+import ./samples
 import ./sheet { Sheet }
 
-// A season in which `name` has left the fishery. Without `last_season`, they owe 57 kg.
-fn leaver_records(name: Str, year: Int, last_season: Text? = none) -> Records {
+// A season in which `name` has left the fishery, and owes 57 kg.
+fn leaver_records(name: Str, year: Int) -> Records {
   cell = "\"{name.replace("\"", "\"\"")}\""
-  Records {
-    season: Sheet {
-      file: "season.csv",
-      text: "season,allowable_catch_kg,reserve_kg,carryover_percent\n{year},9,0,0",
-    },
-    groups: Sheet { file: "groups.csv", text: "group,cap_percent\nGone,100\nStaying,100" },
-    holders: Sheet {
-      file: "holders.csv",
-      text: "holder,group,shares\n{cell},Gone,0\nThe only one who fishes,Staying,1",
-    },
-    factors: Sheet { file: "factors.csv", text: "form,factor\nwhole,1" },
-    last_season: Sheet {
-      file: "last_season.csv",
-      text: last_season else """
-        season,holder,allocation_kg,owed_kg
-        {year - 1},{cell},0,57
-        {year - 1},The only one who fishes,0,0
-        """,
-    },
-    landings: Sheet {
-      file: "landings.csv",
-      text: "season,holder,form,weight_kg\n{year - 1},{cell},whole,0",
-    },
-  }
+  Folder {
+    season: ["{year},9,0,0"],
+    groups: ["Gone,100", "Staying,100"],
+    holders: ["{cell},Gone,0", "The only one who fishes,Staying,1"],
+    last_season: ["{year - 1},{cell},0,57", "{year - 1},The only one who fishes,0,0"],
+    landings: ["{year - 1},{cell},gutted,0"],
+  }.records()
 }
 
 // A name may be refused. One that's accepted has to be kept as it was typed, since the reports
@@ -41,8 +25,9 @@ fn keeps_debt_or_is_refused(name: Str) -> Bool {
 
   expect fishery.groups[0].holders[0].name == unicode.trim(name)
 
-  next = leaver_records(name, 2028, balances(fishery, fishery.open())).fishery()
-  next.groups[0].holders[0].last.owed == 57
+  var next = leaver_records(name, 2028)
+  next.last_season.text = balances(fishery, fishery.open())
+  next.fishery().groups[0].holders[0].last.owed == 57
 }
 
 test "a debt follows every short name that's made of the signs which a spreadsheet acts on" {
@@ -75,7 +60,7 @@ fn idle_season_after(seed: u64) -> Records {
 
   sample.mark_if_idle()
   Records {
-    ..records_of(sample.files()),
+    ..sample.folder().records(),
     last_season: Sheet { file: "last_season.csv", text: balances(fishery, opening) },
   }
 }

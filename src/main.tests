@@ -874,7 +874,7 @@ test "a mark doesn't hide a lost row, which may have held a debt" with scenarios
 }
 
 fn write_sheets(sample: Sample) {
-  for file in sample.files() { write_file("cod/{file.name}", file.text) }
+  for sheet in sample.folder().sheets() { write_file("cod/{sheet.file}", sheet.text) }
 }
 
 // Runs a command that has to succeed.

@@ -1,33 +1,8 @@
-import ./samples { Landing, Sample, records_of }
-import ./transfers { Totals }
-
-// A valid set of records, with any rows added to its sheets.
-fn records(
-  season: Str = "2027,1000,100,10",
-  groups: Str = "",
-  holders: Str = "",
-  factors: Str = "",
-  last: Str = "",
-  landed: Str = "",
-) -> Records {
-  Records {
-    season: Sheet {
-      file: "season.csv",
-      text: "season,allowable_catch_kg,reserve_kg,carryover_percent\n{season}",
-    },
-    groups: Sheet { file: "groups.csv", text: "group,cap_percent\nSouth,60\n{groups}" },
-    holders: Sheet { file: "holders.csv", text: "holder,group,shares\nBo,South,2.5\n{holders}" },
-    factors: Sheet { file: "factors.csv", text: "form,factor\ngutted,1.17\n{factors}" },
-    last_season: Sheet {
-      file: "last_season.csv",
-      text: "season,holder,allocation_kg,owed_kg\n2026,Bo,500,7\n{last}",
-    },
-    landings: Sheet {
-      file: "landings.csv",
-      text: "season,holder,form,weight_kg\n2026,Bo,gutted,10.5\n{landed}",
-    },
-  }
+import ./folders {
+  Folder, Headings, records, records_of, with_marks, with_total_weight, with_totals,
 }
+import ./samples { Landing, Sample }
+import ./transfers { Totals }
 
 fn Records.refusal(self) -> Text {
   _ = @fishery() catch problem { return problem.text() }
@@ -140,7 +115,7 @@ test "somebody has to hold shares" {
 }
 
 fn expect_read_back(sample: Sample) {
-  expect records_of(sample.files()).fishery() == sample.fishery()
+  expect sample.folder().records().fishery() == sample.fishery()
 }
 
 test "every holder and every figure in the sheets reaches the fishery" {
@@ -174,17 +149,17 @@ table mistakes(column: Str) -> List<Text> {
 }
 
 test "a mistake in any cell of any sheet is refused, with its file, line and column" {
-  files = samples.draw_with_transfers(u64(each(0..10))).files()
-  for f, file in files {
-    rows = file.text.lines().map(line => line.split(',').map(cell => "{cell}"))
+  sheets = samples.draw_with_transfers(u64(each(0..10))).folder().sheets()
+  for s, sheet in sheets {
+    rows = sheet.text.lines().map(line => line.split(',').map(cell => "{cell}"))
     for r in 1..rows.size {
       for c, column in rows[0] {
         for mistake in mistakes(column) + [""] {
           var damaged = copy rows
           damaged[r][c] = mistake
-          var changed = copy files
-          changed[f].text = damaged.map(row => row.join(",")).join("\n")
-          expect records_of(changed).refusal().starts_with("{file.name}, line {r + 1}: {column} ")
+          var changed = copy sheets
+          changed[s].text = damaged.map(row => row.join(",")).join("\n")
+          expect records_of(changed).refusal().starts_with("{sheet.file}, line {r + 1}: {column} ")
         }
       }
     }
@@ -192,14 +167,14 @@ test "a mistake in any cell of any sheet is refused, with its file, line and col
 }
 
 test "every column of every sheet is needed" {
-  files = samples.draw(0).files()
-  for f, file in files {
-    (headings, rows) = file.text.cut('\n')
+  sheets = samples.draw(0).folder().sheets()
+  for s, sheet in sheets {
+    (headings, rows) = sheet.text.cut('\n')
     for column in headings.split(',') {
-      var changed = copy files
+      var changed = copy sheets
       renamed = headings.split(',').map(name => if name == column { "other" } else { name })
-      changed[f].text = "{renamed.join(",")}\n{rows else ""}"
-      expect records_of(changed).refusal() == "{file.name}: there's no {column} column"
+      changed[s].text = "{renamed.join(",")}\n{rows else ""}"
+      expect records_of(changed).refusal() == "{sheet.file}: there's no {column} column"
     }
   }
 }
@@ -387,7 +362,7 @@ test "a name matches with or without an apostrophe in front" {
 
 // Gives each landing in turn to `landed_in`, and leaves the others in their own season.
 fn expect_landings_count_once(sample: Sample, landed_in: Int) {
-  var sheets = records_of(sample.files())
+  var sheets = sample.folder().records()
   lines = sheets.landings.text.lines().map(line => "{line}")
   for r in 1..lines.size {
     var changed = copy lines
@@ -482,14 +457,12 @@ test "a missing holder is named even if their landing or a lone total would also
 
 // Bo and Cy have rows in last_season.csv, and Di is a newcomer with none.
 fn with_transfers(rows: Str) -> Records {
-  var sheets = records(holders: "Cy,South,1\nDi,South,1")
-  sheets.last_season.text = """
-    season,holder,allocation_kg,owed_kg,total_allocation_kg,total_owed_kg
-    2026,Bo,500,7,500,7
-    2026,Cy,0,0,500,7
-    """
-  text = "season,kind,from_holder,to_holder,amount_kg\n{rows}"
-  Records { ..sheets, transfers: Sheet { file: "transfers.csv", text } }
+  Folder {
+    headings: Headings { last_season: with_totals },
+    holders: ["Bo,South,2.5", "Cy,South,1", "Di,South,1"],
+    last_season: ["2026,Bo,500,7,500,7", "2026,Cy,0,0,500,7"],
+    transfers: [rows],
+  }.records()
 }
 
 test "a transfers.csv with only headings is the same as none" {
@@ -588,7 +561,7 @@ fn landing_slips(sample: Sample) -> List<Sample> {
 fn expect_total_decides(sample: Sample) {
   total = samples.decimal(sample.grams(), 3)
   for entered in [sample] + landing_slips(sample) {
-    sheets = records_of(entered.files()).with_total_weight(total)
+    sheets = entered.folder().records().with_total_weight(total)
     if entered.grams() == sample.grams() {
       expect sheets.fishery() == entered.fishery()
     } else {
@@ -635,43 +608,32 @@ test "both figures are given even if the weights add up to more than one weight 
 }
 
 // Has every optional column. All but `closed` only show by refusing, so `wrong` spoils one total.
-fn sheets_with_every_column(wrong: Str) -> List<samples.File> {
-  [weight, allocation, owed] = ["weight", "allocation", "owed"].map(total => if total == wrong {
-    4
-  } else {
-    3
-  }) else panic("there are three")
-
-  [
-    (
-      "season.csv",
-      "season,allowable_catch_kg,reserve_kg,carryover_percent,total_weight_kg\n2027,9,1,10,{weight}",
-    ),
-    ("groups.csv", "group,cap_percent\nSouth,60"),
-    ("holders.csv", "holder,group,shares,closed\nBo,South,1,\nCy,South,0,yes"),
-    ("factors.csv", "form,factor\nwhole,1"),
-    (
-      "last_season.csv",
-      "season,holder,allocation_kg,owed_kg,total_allocation_kg,total_owed_kg\n2026,Bo,0,3,{allocation},{owed}\n2026,Cy,3,0,{allocation},{owed}",
-    ),
-    ("landings.csv", "season,holder,form,weight_kg\n2026,Bo,whole,3"),
-    ("transfers.csv", "season,kind,from_holder,to_holder,amount_kg\n2026,lease,Cy,Bo,1"),
-  ].map(((name, text)) => samples.File { name, text })
+fn sheets_with_every_column(wrong: Str) -> List<Sheet> {
+  weight = if wrong == "weight" { "10.6" } else { "10.5" }
+  allocation = if wrong == "allocation" { 4 } else { 3 }
+  owed = if wrong == "owed" { 4 } else { 3 }
+  Folder {
+    headings: Headings { season: with_total_weight, holders: with_marks, last_season: with_totals },
+    season: ["2027,9,1,10,{weight}"],
+    holders: ["Bo,South,1,", "Cy,South,0,yes"],
+    last_season: ["2026,Bo,0,3,{allocation},{owed}", "2026,Cy,3,0,{allocation},{owed}"],
+    transfers: ["2026,lease,Cy,Bo,1"],
+  }.sheets()
 }
 
 test "headings that look the same are the same, for every column of every sheet" {
   wrong = each("", "weight", "allocation", "owed")
-  files = sheets_with_every_column(wrong)
-  plain = records_of(files)
+  sheets = sheets_with_every_column(wrong)
+  plain = records_of(sheets)
   expect (plain.refusal() == "accepted") == (wrong == "")
-  for f, file in files {
-    (line, rows) = file.text.cut('\n')
+  for s, sheet in sheets {
+    (line, rows) = sheet.text.cut('\n')
     headings = line.split(',').map(heading => "{heading}")
     for c, heading in headings {
       for spelling in lookalikes(heading) {
-        var pasted = copy headings, changed = copy files
+        var pasted = copy headings, changed = copy sheets
         pasted[c] = spelling
-        changed[f].text = "{pasted.join(",")}\n{rows else ""}"
+        changed[s].text = "{pasted.join(",")}\n{rows else ""}"
         expect records_of(changed).refusal() == plain.refusal()
         if wrong == "" { expect records_of(changed).fishery() == plain.fishery() }
       }

@@ -1,11 +1,10 @@
 // Makes up seasons for the tests, and writes them out as the office's sheets. A sample is plain
 // integers, so that a model can work on it with none of the program's arithmetic.
 import random { Rng }
+import ./folders { Folder, Headings, with_marks }
 import ./landings { AnyFactor, AnyWeight, Landed }
-import ./records { Records }
 import ./season
 import ./settlement { LastSeason }
-import ./sheet { Sheet }
 import ./transfers { Totals }
 import ./units { AnyPercent, AnyShares }
 
@@ -305,16 +304,14 @@ pub fn decimal(units: Int, places: Int) -> Text {
   "{units / one}.{(units % one).zero_pad(places)}".without_trailing_zeros()
 }
 
-pub data File { name: Text, text: Text }
-
-fn file(name: Str, headings: Str, take rows: List<Text>, edit rng: Rng) -> File {
+fn shuffled(take rows: List<Text>, edit rng: Rng) -> List<Text> {
   rng.shuffle(edit rows)
-  File { name, text: "{headings}\n{rows.map(row => "{row}\n").join("")}" }
+  rows
 }
 
 // The rows are shuffled, a name is in another case wherever it's referred to, last_season.csv has
 // no rows if no holder has a past, and holders.csv has no closed column if nobody is marked.
-pub fn Sample.files(self) -> List<File> {
+pub fn Sample.folder(self) -> Folder {
   var holders = List<Text>(), last_season = List<Text>(), landings = List<Text>()
   is_first_season = @holders().all(holder => holder.is_newcomer())
   has_marks = @holders().any(holder => holder.is_closed)
@@ -345,27 +342,16 @@ pub fn Sample.files(self) -> List<File> {
   })
 
   var rng = random.new(u64(@allowable_catch))
-  [
-    file("season.csv", "season,allowable_catch_kg,reserve_kg,carryover_percent", [terms], edit rng),
-    file("groups.csv", "group,cap_percent", groups, edit rng),
-    file(
-      "holders.csv",
-      "holder,group,shares{if has_marks { ",closed" } else { "" }}",
-      holders,
-      edit rng,
-    ),
-    file("factors.csv", "form,factor", factors, edit rng),
-    file("last_season.csv", "season,holder,allocation_kg,owed_kg", last_season, edit rng),
-    file("landings.csv", "season,holder,form,weight_kg", landings, edit rng),
-    file("transfers.csv", "season,kind,from_holder,to_holder,amount_kg", transfers, edit rng),
-  ]
-}
-
-pub fn records_of(files: [File]) -> Records {
-  sheets = files.map(file => Sheet { file: file.name, text: file.text })
-  [season, groups, holders, factors, last_season, landings, transfers] =
-    sheets else panic("there are seven")
-  Records { season, groups, holders, factors, last_season, landings, transfers }
+  Folder {
+    headings: if has_marks { Headings { holders: with_marks } } else { Headings {} },
+    season: [terms],
+    groups: shuffled(groups, edit rng),
+    holders: shuffled(holders, edit rng),
+    factors: shuffled(factors, edit rng),
+    last_season: shuffled(last_season, edit rng),
+    landings: shuffled(landings, edit rng),
+    transfers: shuffled(transfers, edit rng),
+  }
 }
 
 // A plain `stet test` may give a generated test just a few inputs, so the seeds below this are

@@ -1,0 +1,78 @@
+// Writes a season's folder for the tests. This is the one place that knows each sheet's file name
+// and usual headings, so a test gives only its rows.
+import ./records { Records }
+import ./sheet { Sheet }
+
+pub data Headings {
+  season: Text = "season,allowable_catch_kg,reserve_kg,carryover_percent",
+  groups: Text = "group,cap_percent",
+  holders: Text = "holder,group,shares",
+  factors: Text = "form,factor",
+  last_season: Text = "season,holder,allocation_kg,owed_kg",
+  landings: Text = "season,holder,form,weight_kg",
+  transfers: Text = "season,kind,from_holder,to_holder,amount_kg",
+}
+
+// The headings of three sheets, with their optional columns.
+pub const with_total_weight = "{Headings {}.season},total_weight_kg"
+pub const with_marks = "{Headings {}.holders},closed"
+pub const with_totals = "{Headings {}.last_season},total_allocation_kg,total_owed_kg"
+
+// Each sheet's rows. The defaults are a valid season in which Bo is the only holder.
+pub data Folder {
+  headings: Headings = Headings {},
+  season: List<Text> = ["2027,1000,100,10"],
+  groups: List<Text> = ["South,60"],
+  holders: List<Text> = ["Bo,South,2.5"],
+  factors: List<Text> = ["gutted,1.17"],
+  last_season: List<Text> = ["2026,Bo,500,7"],
+  landings: List<Text> = ["2026,Bo,gutted,10.5"],
+  transfers: List<Text>? = none,
+}
+
+fn sheet_of(file: Str, headings: Str, rows: [Text]) -> Sheet {
+  Sheet { file, text: "{headings}\n{rows.map(row => "{row}\n").join("")}" }
+}
+
+pub fn Folder.sheets(self) -> List<Sheet> {
+  var sheets: List<Sheet> = [
+    sheet_of("season.csv", @headings.season, @season),
+    sheet_of("groups.csv", @headings.groups, @groups),
+    sheet_of("holders.csv", @headings.holders, @holders),
+    sheet_of("factors.csv", @headings.factors, @factors),
+    sheet_of("last_season.csv", @headings.last_season, @last_season),
+    sheet_of("landings.csv", @headings.landings, @landings),
+  ]
+  if @transfers is some(rows) {
+    sheets.push(sheet_of("transfers.csv", @headings.transfers, rows))
+  }
+
+  sheets
+}
+
+// `sheets` is in the order that `Folder.sheets` gives.
+pub fn records_of(sheets: [Sheet]) -> Records {
+  [season, groups, holders, factors, last_season, landings, ..] =
+    sheets else panic("there are six or seven")
+  Records { season, groups, holders, factors, last_season, landings, transfers: sheets.get(6) }
+}
+
+pub fn Folder.records(self) -> Records { records_of(@sheets()) }
+
+// The default Folder's records, with any rows added to its sheets, or with another season.
+pub fn records(
+  season: Str = Folder {}.season[0],
+  groups: Str = "",
+  holders: Str = "",
+  factors: Str = "",
+  last: Str = "",
+  landed: Str = "",
+) -> Records {
+  var folder = Folder { season: [season] }
+  folder.groups.push(groups)
+  folder.holders.push(holders)
+  folder.factors.push(factors)
+  folder.last_season.push(last)
+  folder.landings.push(landed)
+  folder.records()
+}
