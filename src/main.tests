@@ -5,6 +5,7 @@ import server/scenarios {
   CommandResult, main_host, read_file, run_command, start_command, write_file,
 }
 import ./audit
+import ./folders { Folder, Headings, with_marks }
 import ./model { modeled }
 import ./samples { Sample }
 
@@ -17,6 +18,17 @@ fn with_example(scene: fn()) {
   paths = example.map(((name, _)) => "cod/{name}")
   files = List.filled_by(example.size, i => (paths[i][..], example[i].1))
   scenarios.run(main, autostart: false, files: files, scene)
+}
+
+fn with_folder(folder: Folder, scene: fn()) {
+  scenarios.run(main, autostart: false, () => {
+    write_folder(folder)
+    scene()
+  })
+}
+
+fn write_folder(folder: Folder) {
+  for sheet in folder.sheets() { write_file("cod/{sheet.file}", sheet.text) }
 }
 
 fn add_row(path: Str, row: Str) {
@@ -317,30 +329,20 @@ test "every holder gets a page, which names nobody else" with scenarios {
   })
 }
 
-// A season that's small enough to work out by hand.
-fn with_two_holders(scene: fn()) {
-  with_example(() => {
-    write_file(
-      "cod/season.csv",
-      "season,allowable_catch_kg,reserve_kg,carryover_percent\n2027,100000,25000,10\n",
-    )
-    write_file("cod/groups.csv", "group,cap_percent\nNorth,100\nSouth,100\n")
-    write_file("cod/holders.csv", "holder,group,shares\nAnn,North,2\nBo,South,1\n")
-    write_file("cod/factors.csv", "form,factor\nwhole,1\ngutted,1.25\n")
-    write_file(
-      "cod/last_season.csv",
-      "season,holder,allocation_kg,owed_kg\n2026,Ann,40000,0\n2026,Bo,0,3000\n",
-    )
-    write_file(
-      "cod/landings.csv",
-      "date,holder,form,weight_kg,season\n2026-11-02,Ann,gutted,32000.400,2026\n2027-01-04,Ann,whole,25.000,2026\n",
-    )
-    scene()
-  })
+// A season that's small enough to work out by hand. Ann lands 26 kg too much, and Bo still owes
+// 3,000 kg.
+const two_holders = Folder {
+  headings: Headings { landings: "date,holder,form,weight_kg,season" },
+  season: ["2027,100000,25000,10"],
+  groups: ["North,100", "South,100"],
+  holders: ["Ann,North,2", "Bo,South,1"],
+  factors: ["whole,1", "gutted,1.25"],
+  last_season: ["2026,Ann,40000,0", "2026,Bo,0,3000"],
+  landings: ["2026-11-02,Ann,gutted,32000.400,2026", "2027-01-04,Ann,whole,25.000,2026"],
 }
 
 test "a landing counts by its season, and a weight of 25.000 is 25 kg" with scenarios {
-  with_two_holders(() => {
+  with_folder(two_holders, () => {
     expect printed("balances cod").lines()[1..]
       == ["2027,Ann,50000,0,26,49974,0,71974,0", "2027,Bo,25000,0,3000,22000,0,71974,0"]
   })
@@ -353,7 +355,7 @@ test "one slip in that season stops the run" with scenarios {
     ("season.csv", "25000", "25.000", ", line 2: reserve_kg must be"),
     ("last_season.csv", "2026,Bo,0,3000\n", "", `: holder "Bo" has no row`),
   )
-  with_two_holders(() => {
+  with_folder(two_holders, () => {
     replace_in("cod/{file}", from, to)
     ran = run_command("balances cod")
     expect ran.exit_code == 1 and ran.stdout == ""
@@ -362,7 +364,7 @@ test "one slip in that season stops the run" with scenarios {
 }
 
 test "with both totals and one landing of weight 0, a newcomer joins without a row" with scenarios {
-  with_two_holders(() => {
+  with_folder(two_holders, () => {
     add_row("cod/holders.csv", "Cy,South,2")
     write_file(
       "cod/last_season.csv",
@@ -382,7 +384,7 @@ test "with both totals and one landing of weight 0, a newcomer joins without a r
 }
 
 test "a first season opens from headings alone" with scenarios {
-  with_two_holders(() => {
+  with_folder(two_holders, () => {
     write_file("cod/last_season.csv", "season,holder,allocation_kg,owed_kg\n")
     write_file("cod/landings.csv", "season,holder,form,weight_kg\n")
     expect printed("balances cod").lines()[1..]
@@ -419,7 +421,7 @@ test "ditto marks in three columns don't lose a landing or a transfer" with scen
       ["2026,lease,Ann,Bo,1", "2026,lease,Ann,Bo,2", "2026,lease,Ann,Bo,3"],
     ),
   )
-  with_two_holders(() => {
+  with_folder(two_holders, () => {
     write_file(
       "cod/{file}",
       """
@@ -434,7 +436,7 @@ test "ditto marks in three columns don't lose a landing or a transfer" with scen
 }
 
 test "a real note of two lines is refused too, since it can't be told from those" with scenarios {
-  with_two_holders(() => {
+  with_folder(two_holders, () => {
     write_file(
       "cod/holders.csv",
       "holder,group,shares,address\nAnn,North,2,\"5 Quay Road\nLerwick\"\nBo,South,1,\n",
@@ -463,37 +465,32 @@ test "with the register's total, a landings.csv that has lost its last rows is r
 }
 
 // Ann has 2,000 kg unused, and Bo an overrun of 3,001 kg.
-fn with_three_landings(scene: fn()) {
-  with_two_holders(() => {
-    replace_in("cod/last_season.csv", "Bo,0,3000", "Bo,20000,0")
-    write_file(
-      "cod/landings.csv",
-      """
-        season,holder,form,weight_kg,note
-        2026,Ann,whole,38000.25,"late, see log"
-        2026,Bo,gutted,8000.5,"mesh 6\"\"\"
-        2026,Bo,whole,13000,
-        """,
-    )
-    scene()
-  })
+const three_landings = Folder {
+  headings: Headings { landings: "season,holder,form,weight_kg,note" },
+  season: ["2027,100000,25000,10"],
+  groups: ["North,100", "South,100"],
+  holders: ["Ann,North,2", "Bo,South,1"],
+  factors: ["whole,1", "gutted,1.25"],
+  last_season: ["2026,Ann,40000,0", "2026,Bo,20000,0"],
+  landings: [
+    `2026,Ann,whole,38000.25,"late, see log"`,
+    `2026,Bo,gutted,8000.5,"mesh 6"""`,
+    "2026,Bo,whole,13000,",
+  ],
 }
 
-const balances_of_three_landings: List<Text> = [
-  "2027,Ann,50000,2000,0,52000,0,73999,0", "2027,Bo,25000,0,3001,21999,0,73999,0",
-]
-
 test "a wrong total is reported after a bad landing, and before a broken limit" with scenarios {
-  with_three_landings(() => {
+  with_folder(three_landings, () => {
     enter_total_weight("59000.75")
-    expect printed("balances cod").lines()[1..].map(line => "{line}") == balances_of_three_landings
+    expect printed("balances cod").lines()[1..]
+      == ["2027,Ann,50000,2000,0,52000,0,73999,0", "2027,Bo,25000,0,3001,21999,0,73999,0"]
 
-    replace_in("cod/landings.csv", "\n2026,Bo,whole,13000,", "")
+    replace_in("cod/landings.csv", "2026,Bo,whole,13000,\n", "")
     write_transfers(["2026,lease,Ann,Bo,40001"])
     expect_every_command_refuses(
       "landings.csv: weight_kg adds up to 46000.75, but total_weight_kg in season.csv is 59000.75"
     )
-    add_row("cod/landings.csv", "\n2026,Bo,smoked,99999,")
+    add_row("cod/landings.csv", "2026,Bo,smoked,99999,")
     expect_every_command_refuses(`landings.csv, line 4: form "smoked" isn't in factors.csv`)
   })
 }
@@ -524,7 +521,7 @@ test "a Cyrillic letter among Latin ones doesn't give a group a second cap" with
 }
 
 test "--holder and the order of name go by the plain hyphen and apostrophe" with scenarios {
-  with_two_holders(() => {
+  with_folder(two_holders, () => {
     for name in ["Oa", "O\u{2013}b", "O-a", "O’Neil"] { add_newcomer(name, "South", 0) }
     expect name_cells("balances cod")[3..] == ["O’Neil", "O-a", "O\u{2013}b", "Oa"]
     expect printed(`statements cod --holder "o'neil"`).lines()[1] == "   Holder: O’Neil"
@@ -541,7 +538,7 @@ test "a Turkish name in capitals doesn't give a group a second cap" with scenari
 }
 
 test "a Turkish holder is found by their capitals, and wins a tie as if ı were i" with scenarios {
-  with_two_holders(() => {
+  with_folder(two_holders, () => {
     replace_in("cod/season.csv", "25000", "24999")
     write_file("cod/groups.csv", "group,cap_percent\nРыба Ltd,100\n")
     write_file("cod/holders.csv", "holder,group,shares\nKo O'Neil,Рыба Ltd,1\nKılıç,Рыба Ltd,1\n")
@@ -560,7 +557,7 @@ test "a Turkish holder is found by their capitals, and wins a tie as if ı were 
 }
 
 fn write_transfers(rows: [Text]) {
-  write_file("cod/transfers.csv", "season,kind,from_holder,to_holder,amount_kg\n{rows.join("\n")}")
+  write_file("cod/transfers.csv", "{Headings {}.transfers}\n{rows.join("\n")}")
 }
 
 test "a lease clears an overrun, and no other holder's statement changes" with scenarios {
@@ -625,15 +622,13 @@ test "a transfers.csv that's empty or can't be read isn't taken for an absent on
 const settlement_headings = "season,holder,allocation_kg,leased_in_kg,leased_out_kg,landed_kg,owed_kg,debt_in_kg,debt_out_kg,overrun_kg,unused_kg,carryover_kg"
 
 // Bo lands 5,001 kg too much, and Ann has 20,000 kg to spare.
-fn with_quota_to_lease(scene: fn()) {
-  with_two_holders(() => {
-    replace_in("cod/last_season.csv", "Bo,0,3000", "Bo,20000,0")
-    write_file(
-      "cod/landings.csv",
-      "season,holder,form,weight_kg\n2026,Ann,whole,20000\n2026,Bo,gutted,20000.4\n",
-    )
-    scene()
-  })
+const quota_to_lease = Folder {
+  season: ["2027,100000,25000,10"],
+  groups: ["North,100", "South,100"],
+  holders: ["Ann,North,2", "Bo,South,1"],
+  factors: ["whole,1", "gutted,1.25"],
+  last_season: ["2026,Ann,40000,0", "2026,Bo,20000,0"],
+  landings: ["2026,Ann,whole,20000", "2026,Bo,gutted,20000.4"],
 }
 
 const leases: List<Text> = [
@@ -641,7 +636,7 @@ const leases: List<Text> = [
 ]
 
 test "the settlement, without leases and with them" with scenarios {
-  with_quota_to_lease(() => {
+  with_folder(quota_to_lease, () => {
     expect printed("settlement cod").lines() == [
       settlement_headings,
       "2026,Ann,40000,0,0,20000,0,0,0,0,20000,4000",
@@ -669,7 +664,7 @@ fn expect_every_command_refuses(message: Str) {
 }
 
 test "a stale lease, or leases of more than was held, stop every command" with scenarios {
-  with_quota_to_lease(() => {
+  with_folder(quota_to_lease, () => {
     write_transfers(leases + ["2025,lease,Bo,Ann,100"])
     expect_every_command_refuses("transfers.csv, line 5: season 2025 isn't the one before 2027")
     write_transfers(["2026,lease,Ann,Bo,30000", "2026,lease,Ann,Bo,10001"])
@@ -680,28 +675,24 @@ test "a stale lease, or leases of more than was held, stop every command" with s
 }
 
 // Cy has left with an overrun of 34,000 kg, and Dag is a broker with no shares.
-fn with_debt_to_pass_on(scene: fn()) {
-  with_two_holders(() => {
-    add_row("cod/holders.csv", "Cy,South,0")
-    replace_in("cod/last_season.csv", "Bo,0,3000", "Bo,20000,0\n2026,Cy,0,30000")
-    add_newcomer("Dag", "North", 0)
-    write_file(
-      "cod/landings.csv",
-      "season,holder,form,weight_kg\n2026,Ann,whole,30000\n2026,Bo,whole,17000\n2026,Cy,whole,4000\n",
-    )
-    write_transfers([
-      "2026,debt,Dag,Bo,30000",
-      "2026,lease,Dag,Cy,1000",
-      "2026,debt,Cy,Dag,33000",
-      "2026,lease,Ann,Dag,1000",
-      "2026,debt,Dag,Ann,3000",
-    ])
-    scene()
-  })
+const debt_to_pass_on = Folder {
+  season: ["2027,100000,25000,10"],
+  groups: ["North,100", "South,100"],
+  holders: ["Ann,North,2", "Bo,South,1", "Cy,South,0", "Dag,North,0"],
+  factors: ["whole,1", "gutted,1.25"],
+  last_season: ["2026,Ann,40000,0", "2026,Bo,20000,0", "2026,Cy,0,30000", "2026,Dag,0,0"],
+  landings: ["2026,Ann,whole,30000", "2026,Bo,whole,17000", "2026,Cy,whole,4000"],
+  transfers: [
+    "2026,debt,Dag,Bo,30000",
+    "2026,lease,Dag,Cy,1000",
+    "2026,debt,Cy,Dag,33000",
+    "2026,lease,Ann,Dag,1000",
+    "2026,debt,Dag,Ann,3000",
+  ],
 }
 
 test "quota and debt are passed on, whatever the order of the rows" with scenarios {
-  with_debt_to_pass_on(() => {
+  with_folder(debt_to_pass_on, () => {
     expect printed("settlement cod").lines() == [
       settlement_headings,
       "2026,Ann,40000,0,1000,30000,0,3000,0,0,6000,3900",
@@ -720,7 +711,7 @@ test "quota and debt are passed on, whatever the order of the rows" with scenari
 
 test "a kilogram of debt too many, or left with a holder of no shares, stops every command"
     with scenarios {
-  with_debt_to_pass_on(() => {
+  with_folder(debt_to_pass_on, () => {
     replace_in("cod/transfers.csv", "Ann,3000", "Ann,2999")
     expect_every_command_refuses(
       `transfers.csv: holder "Dag" has 0 shares, but takes over 1 kg more debt than they hand over`
@@ -733,24 +724,19 @@ test "a kilogram of debt too many, or left with a holder of no shares, stops eve
 }
 
 // Cy has no shares, is marked as closed, and has 1,000 kg unused after a lease to Bo.
-fn with_account_to_close(scene: fn()) {
-  with_two_holders(() => {
-    write_file(
-      "cod/holders.csv",
-      "holder,group,shares,closed\nAnn,North,2,no\nBo,South,1,\nCy,South,0,yes\n",
-    )
-    replace_in("cod/last_season.csv", "Bo,0,3000", "Bo,20000,0\n2026,Cy,10000,0")
-    write_file(
-      "cod/landings.csv",
-      "season,holder,form,weight_kg\n2026,Ann,whole,38000\n2026,Bo,whole,23000\n2026,Cy,gutted,4000\n",
-    )
-    write_transfers(["2026,lease,Cy,Bo,4000"])
-    scene()
-  })
+const account_to_close = Folder {
+  headings: Headings { holders: with_marks },
+  season: ["2027,100000,25000,10"],
+  groups: ["North,100", "South,100"],
+  holders: ["Ann,North,2,no", "Bo,South,1,", "Cy,South,0,yes"],
+  factors: ["whole,1", "gutted,1.25"],
+  last_season: ["2026,Ann,40000,0", "2026,Bo,20000,0", "2026,Cy,10000,0"],
+  landings: ["2026,Ann,whole,38000", "2026,Bo,whole,23000", "2026,Cy,gutted,4000"],
+  transfers: ["2026,lease,Cy,Bo,4000"],
 }
 
 test "a closed account is settled and summarized, and has no row in the balances" with scenarios {
-  with_account_to_close(() => {
+  with_folder(account_to_close, () => {
     expect printed("balances cod").lines()[1..]
       == ["2027,Ann,50000,2000,0,52000,0,78000,0", "2027,Bo,25000,1000,0,26000,0,78000,0"]
     expect printed("settlement cod").lines() == [
@@ -770,7 +756,7 @@ test "a closed account is settled and summarized, and has no row in the balances
 }
 
 test "a holder with 0 shares who isn't marked keeps their row and their carryover" with scenarios {
-  with_account_to_close(() => {
+  with_folder(account_to_close, () => {
     replace_in("cod/holders.csv", "Cy,South,0,yes", "Cy,South,0,No\nDi,North,0, YES \nEd,North,0,")
     add_row("cod/last_season.csv", "2026,Di,3000,0\n2026,Ed,0,0")
     expect printed("balances cod").lines()[1..] == [
@@ -785,7 +771,7 @@ test "a holder with 0 shares who isn't marked keeps their row and their carryove
 test "the next season opens with the closed holder deleted, left there or unmarked" with scenarios {
   (listed, balance) =
     each(("", ""), ("Cy,South,0,yes", ""), ("Cy,South,0,", "\n2028,Cy,0,0,0,0,0,74900,0"))
-  with_account_to_close(() => {
+  with_folder(account_to_close, () => {
     write_file("cod/last_season.csv", printed("balances cod"))
     replace_in("cod/season.csv", "2027", "2028")
     replace_in("cod/holders.csv", "Cy,South,0,yes", listed)
@@ -808,7 +794,7 @@ test "a bad mark, or one on an account with shares or an overrun, stops every co
     ("transfers.csv", "4000", "5001", "{cannot} they still owe an overrun of 1 kg"),
     ("last_season.csv", "10000,0", "10000,1057", "{cannot} they still owe an overrun of 57 kg"),
   )
-  with_account_to_close(() => {
+  with_folder(account_to_close, () => {
     replace_in("cod/{file}", from, to)
     expect_every_command_refuses(message)
   })
@@ -842,18 +828,24 @@ test "the README's closed account, and the one that has to hand over its debt fi
 
 test "a pasted heading doesn't drop the closed marks" with scenarios {
   pasted = each("\u{a0}", "\u{200b}", "\u{200b}\u{a0}")
-  with_three_landings(() => {
-    write_file(
-      "cod/holders.csv",
-      "holder,group,shares,closed{pasted}\nAnn,North,2,\nBo,South,1,\nCy,South,0,yes\n",
-    )
-    add_row("cod/last_season.csv", "2026,Cy,10000,0")
-    expect printed("balances cod").lines()[1..].map(line => "{line}") == balances_of_three_landings
+  folder = Folder {
+    headings: Headings { holders: "holder,group,shares,closed{pasted}" },
+    season: ["2027,100000,25000,10"],
+    groups: ["North,100", "South,100"],
+    holders: ["Ann,North,2,", "Bo,South,1,", "Cy,South,0,yes"],
+    factors: ["whole,1", "gutted,1.25"],
+    last_season: ["2026,Ann,40000,0", "2026,Bo,20000,0", "2026,Cy,10000,0"],
+    landings: ["2026,Ann,whole,38000.25", "2026,Bo,gutted,8000.5", "2026,Bo,whole,13000"],
+  }
+
+  with_folder(folder, () => {
+    expect printed("balances cod").lines()[1..]
+      == ["2027,Ann,50000,2000,0,52000,0,73999,0", "2027,Bo,25000,0,3001,21999,0,73999,0"]
   })
 }
 
 test "the README's two transfers that can leave a debt uncollected are accepted" with scenarios {
-  with_account_to_close(() => {
+  with_folder(account_to_close, () => {
     replace_in("cod/holders.csv", "yes", "no")
     write_transfers(["2026,lease,Cy,Bo,10000"])
     expect printed("balances cod").contains("\n2027,Cy,0,0,0,0,5000,")
@@ -864,17 +856,13 @@ test "the README's two transfers that can leave a debt uncollected are accepted"
 }
 
 test "a mark doesn't hide a lost row, which may have held a debt" with scenarios {
-  with_two_holders(() => {
+  with_folder(two_holders, () => {
     write_file("cod/holders.csv", "holder,group,shares,closed\nAnn,North,2,\nBo,South,0,yes\n")
     replace_in("cod/last_season.csv", "2026,Bo,0,3000\n", "")
     expect_every_command_refuses(
       `last_season.csv: holder "Bo" has no row. Without both columns of totals every holder needs one, and a newcomer's has 0 and 0`
     )
   })
-}
-
-fn write_sheets(sample: Sample) {
-  for sheet in sample.folder().sheets() { write_file("cod/{sheet.file}", sheet.text) }
 }
 
 // Runs a command that has to succeed.
@@ -899,7 +887,7 @@ fn take_modeled_balances(edit sample: Sample) {
 fn run_seasons(take sample: Sample, seed: u64, has_transfers: Bool, check: fn(Sample, Text)) {
   var rng = random.new(seed)
   if has_transfers { sample.trade(edit rng) }
-  write_sheets(sample)
+  write_folder(sample.folder())
   for _ in 0..4 {
     sheet = printed("balances cod")
     check(sample, sheet)
@@ -907,7 +895,7 @@ fn run_seasons(take sample: Sample, seed: u64, has_transfers: Bool, check: fn(Sa
     take_modeled_balances(edit sample)
     sample.move_on(edit rng)
     if has_transfers { sample.trade(edit rng) }
-    write_sheets(sample)
+    write_folder(sample.folder())
     write_file("cod/last_season.csv", sheet)
   }
 }
@@ -1032,7 +1020,7 @@ fn expect_modeled_summary(sample: Sample) {
 
   rows.push(row("Total", columns(outcome.accounts())))
 
-  write_sheets(sample)
+  write_folder(sample.folder())
   expect summary_rows() == rows
 }
 
@@ -1045,7 +1033,7 @@ test "so is every figure in any sample's summary" (seed: u64) with scenarios {
 }
 
 fn expect_audited_statements(sample: Sample) {
-  write_sheets(sample)
+  write_folder(sample.folder())
   audit.audit_all(printed("statements cod").split('\u{c}').map(page => "{page}"), sample)
 }
 
@@ -1081,7 +1069,7 @@ fn expect_modeled_settlement(sample: Sample) {
     "{sample.year - 1},{each.holder.name},{amounts.map(kg => "{kg}").join(",")}\n"
   })
 
-  write_sheets(sample)
+  write_folder(sample.folder())
   expect printed("settlement cod") == "{settlement_headings}\n{rows.join("")}"
 }
 
@@ -1113,7 +1101,7 @@ fn expect_limits_as_modeled(seed: u64) -> Bool {
     return false
   }
 
-  write_sheets(sample)
+  write_folder(sample.folder())
   ran = run_command("settlement cod")
   expect ran.exit_code == 1 and ran.stdout == ""
   expect ran.stderr.starts_with("quota: transfers.csv: holder \"{name}\" ")
@@ -1157,7 +1145,7 @@ fn expect_modeled_closures(seed: u64) {
   var deleted = copy sample
   for edit group in deleted.groups { group.holders.retain(holder => not holder.is_closed) }
   for next in [sample, deleted] {
-    write_sheets(next)
+    write_folder(next.folder())
     write_file("cod/last_season.csv", sheet)
     expect printed("balances cod") == modeled_balances(sample)
   }
@@ -1173,7 +1161,7 @@ test "so it is with any sample's closed accounts" (seed: u64) with scenarios {
 }
 
 fn statement_pages(sample: Sample) -> List<Text> {
-  write_sheets(sample)
+  write_folder(sample.folder())
   printed("statements cod").split('\u{c}').map(page => "{page}")
 }
 
@@ -1197,7 +1185,7 @@ test "each holder with 0 shares can be closed just if they owe nothing" with sce
 
         var marked = copy sample
         marked.groups[g].holders[h].is_closed = true
-        write_sheets(marked)
+        write_folder(marked.folder())
         if account.owed > 0 {
           expect run_command("balances cod") == refusal(
             1,
