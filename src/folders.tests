@@ -30,6 +30,18 @@ pub data Folder {
   transfers: List<Text>? = none,
 }
 
+// A season that's small enough to work out by hand. Ann lands 26 kg too much, and Bo still owes
+// 3,000 kg.
+pub const two_holders = Folder {
+  headings: Headings { landings: "date,holder,form,weight_kg,season" },
+  season: ["2027,100000,25000,10"],
+  groups: ["North,100", "South,100"],
+  holders: ["Ann,North,2", "Bo,South,1"],
+  factors: ["whole,1", "gutted,1.25"],
+  last_season: ["2026,Ann,40000,0", "2026,Bo,0,3000"],
+  landings: ["2026-11-02,Ann,gutted,32000.400,2026", "2027-01-04,Ann,whole,25.000,2026"],
+}
+
 fn sheet_of(file: Str, headings: Str, rows: [Text]) -> Sheet {
   Sheet { file, text: "{headings}\n{rows.map(row => "{row}\n").join("")}" }
 }

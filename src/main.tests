@@ -1,53 +1,89 @@
 // These tests run the real main on a simulated machine. Its folder cod starts with the example, and
 // the tests of generated samples write over that.
-import random
 import server/scenarios {
   CommandResult, main_host, read_file, run_command, start_command, write_file,
 }
-import ./audit
-import ./folders { Folder, Headings, with_marks }
-import ./model { modeled }
-import ./samples { Sample }
+import ./folders { Folder, Headings, two_holders, with_marks }
 
 const example = embed "../example/"
 const expected_summary: Str = embed "../test/expected/summary.txt"
 const expected_ida: Str = embed "../test/expected/ida.txt"
 const expected_fulmar: Str = embed "../test/expected/fulmar.txt"
 
-fn with_example(scene: fn()) {
+pub const settlement_headings = "season,holder,allocation_kg,leased_in_kg,leased_out_kg,landed_kg,owed_kg,debt_in_kg,debt_out_kg,overrun_kg,unused_kg,carryover_kg"
+
+pub fn with_example(scene: fn()) {
   paths = example.map(((name, _)) => "cod/{name}")
   files = List.filled_by(example.size, i => (paths[i][..], example[i].1))
   scenarios.run(main, autostart: false, files: files, scene)
 }
 
-fn with_folder(folder: Folder, scene: fn()) {
+pub fn with_folder(folder: Folder, scene: fn()) {
   scenarios.run(main, autostart: false, () => {
     write_folder(folder)
     scene()
   })
 }
 
-fn write_folder(folder: Folder) {
+pub fn write_folder(folder: Folder) {
   for sheet in folder.sheets() { write_file("cod/{sheet.file}", sheet.text) }
 }
 
-fn add_row(path: Str, row: Str) {
+pub fn write_transfers(rows: [Text]) {
+  write_file("cod/transfers.csv", "{Headings {}.transfers}\n{rows.join("\n")}")
+}
+
+pub fn add_row(path: Str, row: Str) {
   write_file(path, "{read_file(path) else panic("the example has that file")}{row}\n")
 }
 
-fn add_newcomer(name: Str, group: Str, shares: Int) {
+pub fn add_newcomer(name: Str, group: Str, shares: Int) {
   add_row("cod/holders.csv", "{name},{group},{shares}")
   add_row("cod/last_season.csv", "2026,{name},0,0")
 }
 
-fn replace_in(path: Str, from: Str, to: Str) {
+pub fn replace_in(path: Str, from: Str, to: Str) {
   text = read_file(path) else panic("the example has that file")
   expect text.contains(from)
   write_file(path, text.replace(from, to))
 }
 
-fn refusal(exit_code: u8, message: Str) -> CommandResult {
+// Makes the folder ready for `year`, after a season in which nobody fished.
+pub fn roll_over(year: Int) {
+  write_file("cod/last_season.csv", run_command("balances cod").stdout)
+  write_file("cod/landings.csv", "season,holder,form,weight_kg\n{year - 1},Jon Dunn,whole,0")
+  write_file(
+    "cod/season.csv",
+    "season,allowable_catch_kg,reserve_kg,carryover_percent\n{year},1000003,25000,10",
+  )
+}
+
+// Runs a command that has to succeed.
+pub fn printed(command: Str) -> Text {
+  ran = run_command(command)
+  expect ran.exit_code == 0 and ran.stderr == ""
+  ran.stdout
+}
+
+// Each row's second cell, as far as any comma in it.
+pub fn name_cells(command: Str) -> List<Text> {
+  printed(command).lines().map(line => "{line.split(',').list()[1]}")
+}
+
+pub fn refusal(exit_code: u8, message: Str) -> CommandResult {
   CommandResult { exit_code, stderr: "quota: {message}\n" }
+}
+
+pub fn expect_every_command_refuses(message: Str) {
+  for command in [
+    "settlement cod",
+    "summary cod",
+    "balances cod",
+    "statements cod",
+    "statements cod --holder Bo",
+  ] {
+    expect run_command(command) == refusal(1, message)
+  }
 }
 
 test "the example's summary" with scenarios {
@@ -200,16 +236,6 @@ test "the example's balances" with scenarios {
   })
 }
 
-// Makes the folder ready for `year`, after a season in which nobody fished.
-fn roll_over(year: Int) {
-  write_file("cod/last_season.csv", run_command("balances cod").stdout)
-  write_file("cod/landings.csv", "season,holder,form,weight_kg\n{year - 1},Jon Dunn,whole,0")
-  write_file(
-    "cod/season.csv",
-    "season,allowable_catch_kg,reserve_kg,carryover_percent\n{year},1000003,25000,10",
-  )
-}
-
 test "an overrun follows its holder from season to season until it's repaid" with scenarios {
   with_example(() => {
     add_row("cod/landings.csv", "2026,2026-11-01,Ida Dunn,whole,15000")
@@ -270,11 +296,6 @@ test "a debt isn't written off when its row is lost from a sheet with no totals"
   })
 }
 
-// Each row's second cell, as far as any comma in it.
-fn name_cells(command: Str) -> List<Text> {
-  printed(command).lines().map(line => "{line.split(',').list()[1]}")
-}
-
 test "an awkward name is read back from the balances, and can't run as a formula" with scenarios {
   name = each("=1+1", "'=1", "''=1", "007", "'007", "''007", "'t Hoen", "-x", "Þór", `"A, ""B"""`)
   with_example(() => {
@@ -327,18 +348,6 @@ test "every holder gets a page, which names nobody else" with scenarios {
       == names.join(" ")
     expect pages.contains("= 433,876.335 kg\n     Over the cap, so held at it: 300,000 kg\n\n")
   })
-}
-
-// A season that's small enough to work out by hand. Ann lands 26 kg too much, and Bo still owes
-// 3,000 kg.
-const two_holders = Folder {
-  headings: Headings { landings: "date,holder,form,weight_kg,season" },
-  season: ["2027,100000,25000,10"],
-  groups: ["North,100", "South,100"],
-  holders: ["Ann,North,2", "Bo,South,1"],
-  factors: ["whole,1", "gutted,1.25"],
-  last_season: ["2026,Ann,40000,0", "2026,Bo,0,3000"],
-  landings: ["2026-11-02,Ann,gutted,32000.400,2026", "2027-01-04,Ann,whole,25.000,2026"],
 }
 
 test "a landing counts by its season, and a weight of 25.000 is 25 kg" with scenarios {
@@ -556,10 +565,6 @@ test "a Turkish holder is found by their capitals, and wins a tie as if ı were 
   })
 }
 
-fn write_transfers(rows: [Text]) {
-  write_file("cod/transfers.csv", "{Headings {}.transfers}\n{rows.join("\n")}")
-}
-
 test "a lease clears an overrun, and no other holder's statement changes" with scenarios {
   with_example(() => {
     write_transfers(["2026,lease,Fulmar Boats,Cormorant Ltd,10000"])
@@ -619,8 +624,6 @@ test "a transfers.csv that's empty or can't be read isn't taken for an absent on
   })
 }
 
-const settlement_headings = "season,holder,allocation_kg,leased_in_kg,leased_out_kg,landed_kg,owed_kg,debt_in_kg,debt_out_kg,overrun_kg,unused_kg,carryover_kg"
-
 // Bo lands 5,001 kg too much, and Ann has 20,000 kg to spare.
 const quota_to_lease = Folder {
   season: ["2027,100000,25000,10"],
@@ -649,18 +652,6 @@ test "the settlement, without leases and with them" with scenarios {
       "2026,Bo,20000,8105,100,25001,0,0,0,0,3004,2800",
     ]
   })
-}
-
-fn expect_every_command_refuses(message: Str) {
-  for command in [
-    "settlement cod",
-    "summary cod",
-    "balances cod",
-    "statements cod",
-    "statements cod --holder Bo",
-  ] {
-    expect run_command(command) == refusal(1, message)
-  }
 }
 
 test "a stale lease, or leases of more than was held, stop every command" with scenarios {
@@ -865,95 +856,6 @@ test "a mark doesn't hide a lost row, which may have held a debt" with scenarios
   })
 }
 
-// Runs a command that has to succeed.
-fn printed(command: Str) -> Text {
-  ran = run_command(command)
-  expect ran.exit_code == 0 and ran.stderr == ""
-  ran.stdout
-}
-
-fn take_modeled_balances(edit sample: Sample) {
-  outcome = modeled(sample)
-  for g, edit group in sample.groups {
-    for h, edit holder in group.holders {
-      holder.allocation = outcome.groups[g].accounts[h].final
-      holder.owed = outcome.groups[g].accounts[h].owed
-    }
-  }
-}
-
-// Runs four seasons, as the office would: each one's printed balances are the next one's
-// last_season.csv. The samples go on from the model's figures, and not from those balances.
-fn run_seasons(take sample: Sample, seed: u64, has_transfers: Bool, check: fn(Sample, Text)) {
-  var rng = random.new(seed)
-  if has_transfers { sample.trade(edit rng) }
-  write_folder(sample.folder())
-  for _ in 0..4 {
-    sheet = printed("balances cod")
-    check(sample, sheet)
-
-    take_modeled_balances(edit sample)
-    sample.move_on(edit rng)
-    if has_transfers { sample.trade(edit rng) }
-    write_folder(sample.folder())
-    write_file("cod/last_season.csv", sheet)
-  }
-}
-
-fn modeled_balances(sample: Sample) -> Text {
-  accounts = modeled(sample).accounts()
-  (all_final, all_owed) = (accounts.sum(each => each.final), accounts.sum(each => each.owed))
-  rows = accounts.filter(each => not each.holder.is_closed).map(each => {
-    amounts = [each.base, each.carryover, each.deducted, each.final, each.owed, all_final, all_owed]
-    "{sample.year},{each.holder.name},{amounts.map(kg => "{kg}").join(",")}\n"
-  })
-
-  "season,holder,base_kg,carryover_kg,deducted_kg,allocation_kg,owed_kg,total_allocation_kg,total_owed_kg\n{rows.join("")}"
-}
-
-fn expect_modeled_balances(seed: u64, has_transfers: Bool = false) {
-  run_seasons(samples.draw(seed), seed, has_transfers, (sample, sheet) => {
-    expect sheet == modeled_balances(sample)
-  })
-}
-
-test "the balances are the model's, season after season" with scenarios {
-  with_example(() => expect_modeled_balances(u64(each(0..samples.fixed_seeds))))
-}
-
-test "so are any sample's balances" (seed: u64) with scenarios {
-  with_example(() => expect_modeled_balances(seed))
-}
-
-test "so they are with transfers every season" (seed: u64) with scenarios {
-  with_example(() => expect_modeled_balances(seed, has_transfers: true))
-}
-
-// This keeps its own books, and takes nothing from the model. With a carryover of 100% nothing
-// lapses, so a holder's allocation less their debt is all that they were ever issued, less all that
-// they ever landed, give or take their transfers.
-test "over the years, no kilogram is written off or charged twice" (seed: u64) with scenarios {
-  with_example(() => {
-    first = Sample { ..samples.draw(seed), carryover: 1_000_000 }
-    var books = Map.of(first.holders(), holder => (holder.name, holder.allocation - holder.owed))
-    run_seasons(first, seed, each(false, true), (sample, sheet) => {
-      rows = sheet.lines()[1..].map(line => line.split(',').list())
-      expect rows.size == books.size
-      for holder in sample.holders() {
-        row = rows.first_where(cells => cells[1] == holder.name) else panic("they have a row")
-        [base, _, _, allocation, owed] =
-          row[2..7].filter_map(cell => cell.to_int()) else panic("those are five numbers")
-        landed = holder.landings.sum(landing => landing.grams * landing.form.factor)
-        edit left = books.get(holder.name) else panic("nobody joins")
-        left += base - (landed + 5_000_000) / 10_000_000
-        left += sample.received("lease", holder) - sample.given("lease", holder)
-        left -= sample.received("debt", holder) - sample.given("debt", holder)
-        expect allocation - owed == left and min(allocation, owed) == 0
-      }
-    })
-  })
-}
-
 test "a holder who has left keeps their debt, even in a group with no shares" with scenarios {
   with_example(() => {
     add_row("cod/groups.csv", "Zephyr,10")
@@ -963,239 +865,5 @@ test "a holder who has left keeps their debt, even in a group with no shares" wi
     expect printed("balances cod").contains("\n2027,Kit,0,0,0,0,57,983670,1531\n")
     roll_over(2028)
     expect printed("balances cod").contains("\n2028,Kit,0,0,0,0,57,1071893,57\n")
-  })
-}
-
-// The summary's lines, with | for each gap between two columns.
-fn summary_rows() -> List<Text> {
-  printed("summary cod")
-    .lines()
-    .map(
-      line => line.split_text("  ")
-        .list()
-        .map(cell => cell.trim())
-        .filter(cell => cell != "")
-        .join("|")
-    )
-}
-
-fn row(label: Str, amounts: [Int]) -> Text {
-  "{label}|{amounts.map(kg => kg.with_commas()).join("|")}"
-}
-
-fn columns(accounts: [model.Account]) -> List<Int> {
-  [
-    accounts.sum(each => each.base),
-    accounts.sum(each => each.carryover),
-    accounts.sum(each => each.deducted),
-    accounts.sum(each => each.final),
-    accounts.sum(each => each.owed),
-  ]
-}
-
-fn expect_modeled_summary(sample: Sample) {
-  outcome = modeled(sample)
-  var rows: List<Text> = [
-    "Season {sample.year}, in kilograms of whole fish",
-    "",
-    row("Base allocations", [sample.allowable_catch - outcome.reserve]),
-    row("Reserve set aside", [sample.reserve]),
-  ]
-  if outcome.reserve != sample.reserve {
-    rows.push(row("Reserve that no group could take", [outcome.reserve - sample.reserve]))
-  }
-
-  rows += [row("Allowable catch", [sample.allowable_catch]), "", "Group|Cap|Base"]
-  for each in outcome.groups {
-    note = if each.held_in is some(round) { "|held at its cap in round {round}" } else { "" }
-    rows.push(row(each.group.name, [each.cap, each.kg]) + note)
-  }
-
-  rows += ["", "Holder|Group|Base|Carryover|Deducted|Final|Still owed"]
-  for each in outcome.groups {
-    for account in each.accounts {
-      rows.push(row("{account.holder.name}|{each.group.name}", columns([account])))
-    }
-  }
-
-  rows.push(row("Total", columns(outcome.accounts())))
-
-  write_folder(sample.folder())
-  expect summary_rows() == rows
-}
-
-test "every figure in the summary is the model's" with scenarios {
-  with_example(() => expect_modeled_summary(samples.draw(u64(each(0..samples.fixed_seeds)))))
-}
-
-test "so is every figure in any sample's summary" (seed: u64) with scenarios {
-  with_example(() => expect_modeled_summary(samples.draw(seed)))
-}
-
-fn expect_audited_statements(sample: Sample) {
-  write_folder(sample.folder())
-  audit.audit_all(printed("statements cod").split('\u{c}').map(page => "{page}"), sample)
-}
-
-test "every statement has every step, and each figure comes from the files or an earlier line"
-    with scenarios {
-  with_example(() => expect_audited_statements(samples.draw(u64(each(0..samples.fixed_seeds)))))
-}
-
-test "any sample's statements pass that audit" (seed: u64) with scenarios {
-  with_example(() => expect_audited_statements(samples.draw(seed)))
-}
-
-test "so do the statements of samples with transfers" with scenarios {
-  with_example(() => {
-    expect_audited_statements(samples.draw_with_transfers(u64(each(0..samples.fixed_seeds))))
-  })
-}
-
-fn expect_modeled_settlement(sample: Sample) {
-  rows = modeled(sample).accounts().map(each => {
-    amounts = [
-      each.holder.allocation,
-      sample.received("lease", each.holder),
-      sample.given("lease", each.holder),
-      each.landed,
-      each.holder.owed,
-      sample.received("debt", each.holder),
-      sample.given("debt", each.holder),
-      each.overrun,
-      each.unused,
-      each.carryover,
-    ]
-    "{sample.year - 1},{each.holder.name},{amounts.map(kg => "{kg}").join(",")}\n"
-  })
-
-  write_folder(sample.folder())
-  expect printed("settlement cod") == "{settlement_headings}\n{rows.join("")}"
-}
-
-test "with transfers, every figure in the settlement and the summary is the model's"
-    with scenarios {
-  sample = samples.draw_with_transfers(u64(each(0..samples.fixed_seeds)))
-  with_example(() => {
-    expect_modeled_settlement(sample)
-    expect_modeled_summary(sample)
-  })
-}
-
-test "so is every figure in any sample's settlement" (seed: u64) with scenarios {
-  with_example(() => expect_modeled_settlement(samples.draw_with_transfers(seed)))
-}
-
-// Swaps the holders of one transfer, and adds a kilogram to another, which often breaks a limit.
-// Returns true if the run was refused.
-fn expect_limits_as_modeled(seed: u64) -> Bool {
-  var sample = samples.draw_with_transfers(seed), rng = random.new(seed)
-  if sample.transfers.is_empty() { return false }
-
-  (swapped, raised) = (rng.below(sample.transfers.size), rng.below(sample.transfers.size))
-  edit transfer = sample.transfers[swapped]
-  if rng.chance(0.5) { swap(edit transfer.from, edit transfer.to) }
-  sample.transfers[raised].kg += 1
-  some((name, kg)) = model.first_over_a_limit(sample) else {
-    expect_modeled_settlement(sample)
-    return false
-  }
-
-  write_folder(sample.folder())
-  ran = run_command("settlement cod")
-  expect ran.exit_code == 1 and ran.stdout == ""
-  expect ran.stderr.starts_with("quota: transfers.csv: holder \"{name}\" ")
-  expect ran.stderr.contains(" {kg} kg more ")
-  true
-}
-
-test "transfers are refused just when the model says, naming its holder and kilograms"
-    with scenarios {
-  with_example(() => {
-    var refused = 0
-    for seed in 0..samples.fixed_seeds {
-      if expect_limits_as_modeled(u64(seed)) { refused += 1 }
-    }
-
-    expect 20 <= refused <= 80
-  })
-}
-
-test "so are any sample's transfers" (seed: u64) with scenarios {
-  with_example(() => { _ = expect_limits_as_modeled(seed) })
-}
-
-// The next season is one in which nobody fished or traded. It's opened with the closed holders
-// left in holders.csv, and then with them deleted.
-fn expect_modeled_closures(seed: u64) {
-  var sample = samples.draw_with_closures(seed)
-  expect_modeled_settlement(sample)
-  expect_modeled_summary(sample)
-  sheet = printed("balances cod")
-  expect sheet == modeled_balances(sample)
-
-  take_modeled_balances(edit sample)
-  sample.year += 1
-  sample.transfers = []
-  for edit group in sample.groups {
-    for edit holder in group.holders { holder.landings = [] }
-  }
-
-  sample.mark_if_idle()
-  var deleted = copy sample
-  for edit group in deleted.groups { group.holders.retain(holder => not holder.is_closed) }
-  for next in [sample, deleted] {
-    write_folder(next.folder())
-    write_file("cod/last_season.csv", sheet)
-    expect printed("balances cod") == modeled_balances(sample)
-  }
-}
-
-test "with closed accounts, every figure is the model's, and the next season opens either way"
-    with scenarios {
-  with_example(() => expect_modeled_closures(u64(each(0..samples.fixed_seeds))))
-}
-
-test "so it is with any sample's closed accounts" (seed: u64) with scenarios {
-  with_example(() => expect_modeled_closures(seed))
-}
-
-fn statement_pages(sample: Sample) -> List<Text> {
-  write_folder(sample.folder())
-  printed("statements cod").split('\u{c}').map(page => "{page}")
-}
-
-test "closing an account changes no other holder's statement" with scenarios {
-  seed = u64(each(0..samples.fixed_seeds))
-  with_example(() => {
-    sample = samples.draw_with_closures(seed)
-    (before, after) = (statement_pages(samples.draw_with_transfers(seed)), statement_pages(sample))
-    for i, holder in sample.holders() { expect (after[i] == before[i]) == not holder.is_closed }
-  })
-}
-
-// Whoever is marked, the balances either aren't printed or still have every kilogram that's owed.
-test "each holder with 0 shares can be closed just if they owe nothing" with scenarios {
-  sample = samples.draw_with_transfers(u64(each(0..samples.fixed_seeds)))
-  with_example(() => {
-    all_owed = modeled(sample).accounts().sum(each => each.owed)
-    for g, group in modeled(sample).groups {
-      for h, account in group.accounts {
-        if account.holder.shares > 0 { continue }
-
-        var marked = copy sample
-        marked.groups[g].holders[h].is_closed = true
-        write_folder(marked.folder())
-        if account.owed > 0 {
-          expect run_command("balances cod") == refusal(
-            1,
-            "holders.csv: holder \"{account.holder.name}\" can't be closed, since they still owe an overrun of {account.owed} kg",
-          )
-        } else {
-          rows = printed("balances cod").lines().map(line => line.split(',').map(cell => "{cell}"))
-          expect rows.filter_map(cells => cells[6].to_int()).sum() == all_owed
-        }
-      }
-    }
   })
 }
