@@ -72,7 +72,7 @@ pub fn records_of(sheets: [Sheet]) -> Records {
 pub fn Folder.records(self) -> Records { records_of(@sheets()) }
 
 // The default Folder's records, with any rows added to its sheets, or with another season.
-pub fn records(
+pub fn records_with(
   season: Str = Folder {}.season[0],
   groups: Str = "",
   holders: Str = "",
@@ -87,4 +87,32 @@ pub fn records(
   folder.last_season.push(last)
   folder.landings.push(landed)
   folder.records()
+}
+
+// Returns the message for the first mistake in the sheets, or "accepted".
+pub fn verdict(sheets: Records) -> Text {
+  _ = sheets.fishery() catch problem { return problem.text() }
+  "accepted"
+}
+
+pub const invisibles: List<Text> = [
+  "\u{ad}",
+  "\u{200b}",
+  "\u{200c}",
+  "\u{200d}",
+  "\u{2060}",
+  "\u{fe0f}",
+  "\u{feff}",
+]
+
+pub const gaps: List<Text> = ["  ", "\u{a0}", "\u{2009}", "\u{202f}", "\u{3000}", " \u{200b} "]
+
+// Spellings of an ASCII name that staff couldn't tell from it on a screen.
+pub fn lookalikes(name: Str) -> List<Text> {
+  var spellings = gaps.flat_map(gap => [name.replace(" ", gap), "{gap}{name}{gap}"])
+  for at in 0..=name.size {
+    for invisible in invisibles { spellings.push("{name[..at]}{invisible}{name[at..]}") }
+  }
+
+  spellings
 }

@@ -7,7 +7,7 @@ import ./folders { Folder, Headings, two_holders, with_marks }
 
 const example = embed "../example/"
 const expected_summary: Str = embed "../test/expected/summary.txt"
-const expected_ida: Str = embed "../test/expected/ida.txt"
+pub const expected_ida: Str = embed "../test/expected/ida.txt"
 const expected_fulmar: Str = embed "../test/expected/fulmar.txt"
 
 pub const settlement_headings = "season,holder,allocation_kg,leased_in_kg,leased_out_kg,landed_kg,owed_kg,debt_in_kg,debt_out_kg,overrun_kg,unused_kg,carryover_kg"
@@ -296,17 +296,6 @@ test "a debt isn't written off when its row is lost from a sheet with no totals"
   })
 }
 
-test "an awkward name is read back from the balances, and can't run as a formula" with scenarios {
-  name = each("=1+1", "'=1", "''=1", "007", "'007", "''007", "'t Hoen", "-x", "Þór", `"A, ""B"""`)
-  with_example(() => {
-    add_newcomer(name, "Dunn", 10)
-    expect not run_command("balances cod").stdout.contains(",=")
-    expect name_cells("settlement cod") == name_cells("balances cod")
-    roll_over(2028)
-    expect run_command("balances cod").stderr == ""
-  })
-}
-
 test "statements for an overrun that's carried forward, and for a limited carryover"
     with scenarios {
   with_example(() => {
@@ -328,13 +317,6 @@ test "a holder's own statement never comes with that of someone whose name is li
       == CommandResult { stdout: expected_ida }
     expect run_command("statements cod --holder Jon")
       == refusal(2, `holder "Jon" isn't in holders.csv`)
-  })
-}
-
-test "a holder whose name starts with an apostrophe can get their statement" with scenarios {
-  with_example(() => {
-    add_newcomer("'88 Boats", "Dunn", 10)
-    expect printed(`statements cod --holder "'88 Boats"`).lines()[1] == "   Holder: '88 Boats"
   })
 }
 
@@ -501,358 +483,6 @@ test "a wrong total is reported after a bad landing, and before a broken limit" 
     )
     add_row("cod/landings.csv", "2026,Bo,smoked,99999,")
     expect_every_command_refuses(`landings.csv, line 4: form "smoked" isn't in factors.csv`)
-  })
-}
-
-// Lists Northern Seafoods twice, under these names, with one of its holders in each.
-fn split_northern_seafoods(first: Str, second: Str) {
-  replace_in("cod/groups.csv", "Northern Seafoods,30", "{first},30\n{second},30")
-  replace_in("cod/holders.csv", "Trawl,Northern Seafoods", "Trawl,{first}")
-  replace_in("cod/holders.csv", "Fishing,Northern Seafoods", "Fishing,{second}")
-}
-
-test "another kind of hyphen or apostrophe doesn't give a group a second cap" with scenarios {
-  (first, second) = each(("Northern Co-op", "Northern Co\u{2011}op"), ("O'Neil", "O’Neil"))
-  with_example(() => {
-    split_northern_seafoods(first, second)
-    expect_every_command_refuses("groups.csv, line 3: group \"{second}\" is listed twice")
-  })
-}
-
-test "a Cyrillic letter among Latin ones doesn't give a group a second cap" with scenarios {
-  (first, second) = each(("Northern Seafoods", "North\u{435}rn Seafoods"), ("North", "N\u{43e}rth"))
-  with_example(() => {
-    split_northern_seafoods(first, second)
-    expect_every_command_refuses(
-      "groups.csv, line 3: group \"{second}\" has a Latin letter next to a Greek or Cyrillic one, so it could pass for another name"
-    )
-  })
-}
-
-test "--holder and the order of name go by the plain hyphen and apostrophe" with scenarios {
-  with_folder(two_holders, () => {
-    for name in ["Oa", "O\u{2013}b", "O-a", "O’Neil"] { add_newcomer(name, "South", 0) }
-    expect name_cells("balances cod")[3..] == ["O’Neil", "O-a", "O\u{2013}b", "Oa"]
-    expect printed(`statements cod --holder "o'neil"`).lines()[1] == "   Holder: O’Neil"
-    expect printed("statements cod --holder O\u{2212}a").lines()[1] == "   Holder: O-a"
-  })
-}
-
-test "a Turkish name in capitals doesn't give a group a second cap" with scenarios {
-  (first, second) = each(("Kılıç", "KILIÇ"), ("İpek", "ipek"), ("Kır", "Kir"))
-  with_example(() => {
-    split_northern_seafoods(first, second)
-    expect_every_command_refuses("groups.csv, line 3: group \"{second}\" is listed twice")
-  })
-}
-
-test "a Turkish holder is found by their capitals, and wins a tie as if ı were i" with scenarios {
-  with_folder(two_holders, () => {
-    replace_in("cod/season.csv", "25000", "24999")
-    write_file("cod/groups.csv", "group,cap_percent\nРыба Ltd,100\n")
-    write_file("cod/holders.csv", "holder,group,shares\nKo O'Neil,Рыба Ltd,1\nKılıç,Рыба Ltd,1\n")
-    write_file(
-      "cod/last_season.csv",
-      "season,holder,allocation_kg,owed_kg\n2026,Ko O'Neil,40000,0\n2026,Kılıç,20000,0\n",
-    )
-    write_file(
-      "cod/landings.csv",
-      "season,holder,form,weight_kg\n2026,Ko O’Neil,whole,38000\n2026,KILIÇ,whole,23000\n",
-    )
-    expect printed("balances cod").lines()[1..]
-      == ["2027,Kılıç,37501,0,3000,34501,0,74001,0", "2027,Ko O'Neil,37500,2000,0,39500,0,74001,0"]
-    expect printed("statements cod --holder KILIÇ").lines()[1] == "   Holder: Kılıç"
-  })
-}
-
-test "a lease clears an overrun, and no other holder's statement changes" with scenarios {
-  with_example(() => {
-    write_transfers(["2026,lease,Fulmar Boats,Cormorant Ltd,10000"])
-    expect printed(`statements cod --holder "Cormorant Ltd"`).contains("""
-      2. Settling last season
-         Last season's allocation: 181,500 kg
-         Leased in: 10,000 kg
-         Leased out: 0 kg
-         Held: 181,500 + 10,000 - 0 = 191,500 kg
-         Owed from earlier overruns: 0 kg
-         Debt taken over: 0 kg
-         Debt handed over: 0 kg
-         Unused: 191,500 + 0 - 0 - 0 - 188,189 = 3,311 kg
-         Carryover limit: 191,500 x 10% = 19,150 kg
-      """)
-    expect printed("balances cod").contains("\n2027,Fulmar Boats,162055,14800,0,176855,0,")
-    expect printed(`statements cod --holder "Ida Dunn"`) == expected_ida
-  })
-}
-
-test "the README's lease and sale" with scenarios {
-  with_example(() => {
-    replace_in("cod/holders.csv", "Ida Dunn,Dunn,95", "Ida Dunn,Dunn,0")
-    replace_in("cod/holders.csv", "Jon Dunn,Dunn,855", "Jon Dunn,Dunn,950")
-    write_transfers([
-      "2026,lease,Fulmar Boats,Cormorant Ltd,10000",
-      "2026,debt,Ida Dunn,Jon Dunn,14197",
-    ])
-    rows = printed("settlement cod").lines().map(line => "{line}")
-    expect [rows[1], rows[2], rows[3], rows[7]] == [
-      "2026,Ida Dunn,0,0,0,4797,9400,0,14197,0,0,0",
-      "2026,Jon Dunn,0,0,0,0,0,14197,0,14197,0,0",
-      "2026,Cormorant Ltd,181500,10000,0,188189,0,0,0,0,3311,3311",
-      "2026,Fulmar Boats,158007,0,10000,118522,0,0,0,0,29485,14800",
-    ]
-    expect printed("balances cod").contains("\n2027,Jon Dunn,127233,0,14197,113036,0,")
-  })
-}
-
-test "last year's transfers don't count again" with scenarios {
-  with_example(() => {
-    write_transfers(["2026,lease,Fulmar Boats,Cormorant Ltd,10000"])
-    roll_over(2028)
-    expect run_command("balances cod")
-      == refusal(1, "transfers.csv, line 2: season 2026 isn't the one before 2028")
-  })
-}
-
-test "a transfers.csv that's empty or can't be read isn't taken for an absent one" with scenarios {
-  with_example(() => {
-    write_file("cod/transfers.csv", "")
-    expect run_command("balances cod") == refusal(1, "transfers.csv: there's no season column")
-    write_file("cod/transfers.csv", [u8(0xff)])
-    ran = run_command("balances cod")
-    expect ran.exit_code == 2 and ran.stdout == ""
-    expect ran.stderr.starts_with("quota: cod/transfers.csv: ")
-  })
-}
-
-// Bo lands 5,001 kg too much, and Ann has 20,000 kg to spare.
-const quota_to_lease = Folder {
-  season: ["2027,100000,25000,10"],
-  groups: ["North,100", "South,100"],
-  holders: ["Ann,North,2", "Bo,South,1"],
-  factors: ["whole,1", "gutted,1.25"],
-  last_season: ["2026,Ann,40000,0", "2026,Bo,20000,0"],
-  landings: ["2026,Ann,whole,20000", "2026,Bo,gutted,20000.4"],
-}
-
-const leases: List<Text> = [
-  "2026,lease,Ann,Bo,4000", "2026,lease,Ann,Bo,4000", "2026,lease,Ann,Bo,105",
-]
-
-test "the settlement, without leases and with them" with scenarios {
-  with_folder(quota_to_lease, () => {
-    expect printed("settlement cod").lines() == [
-      settlement_headings,
-      "2026,Ann,40000,0,0,20000,0,0,0,0,20000,4000",
-      "2026,Bo,20000,0,0,25001,0,0,0,5001,0,0",
-    ]
-    write_transfers(leases + ["2026,Lease,BO,ann,100"])
-    expect printed("settlement cod").lines() == [
-      settlement_headings,
-      "2026,Ann,40000,100,8105,20000,0,0,0,0,11995,3199",
-      "2026,Bo,20000,8105,100,25001,0,0,0,0,3004,2800",
-    ]
-  })
-}
-
-test "a stale lease, or leases of more than was held, stop every command" with scenarios {
-  with_folder(quota_to_lease, () => {
-    write_transfers(leases + ["2025,lease,Bo,Ann,100"])
-    expect_every_command_refuses("transfers.csv, line 5: season 2025 isn't the one before 2027")
-    write_transfers(["2026,lease,Ann,Bo,30000", "2026,lease,Ann,Bo,10001"])
-    expect_every_command_refuses(
-      `transfers.csv: holder "Ann" leases out 1 kg more than their allocation and their leases in`
-    )
-  })
-}
-
-// Cy has left with an overrun of 34,000 kg, and Dag is a broker with no shares.
-const debt_to_pass_on = Folder {
-  season: ["2027,100000,25000,10"],
-  groups: ["North,100", "South,100"],
-  holders: ["Ann,North,2", "Bo,South,1", "Cy,South,0", "Dag,North,0"],
-  factors: ["whole,1", "gutted,1.25"],
-  last_season: ["2026,Ann,40000,0", "2026,Bo,20000,0", "2026,Cy,0,30000", "2026,Dag,0,0"],
-  landings: ["2026,Ann,whole,30000", "2026,Bo,whole,17000", "2026,Cy,whole,4000"],
-  transfers: [
-    "2026,debt,Dag,Bo,30000",
-    "2026,lease,Dag,Cy,1000",
-    "2026,debt,Cy,Dag,33000",
-    "2026,lease,Ann,Dag,1000",
-    "2026,debt,Dag,Ann,3000",
-  ],
-}
-
-test "quota and debt are passed on, whatever the order of the rows" with scenarios {
-  with_folder(debt_to_pass_on, () => {
-    expect printed("settlement cod").lines() == [
-      settlement_headings,
-      "2026,Ann,40000,0,1000,30000,0,3000,0,0,6000,3900",
-      "2026,Dag,0,1000,1000,0,0,33000,33000,0,0,0",
-      "2026,Bo,20000,0,0,17000,0,30000,0,27000,0,0",
-      "2026,Cy,0,1000,0,4000,30000,0,33000,0,0,0",
-    ]
-    expect printed("balances cod").lines()[1..] == [
-      "2027,Ann,50000,3900,0,53900,0,53900,2000",
-      "2027,Dag,0,0,0,0,0,53900,2000",
-      "2027,Bo,25000,0,25000,0,2000,53900,2000",
-      "2027,Cy,0,0,0,0,0,53900,2000",
-    ]
-  })
-}
-
-test "a kilogram of debt too many, or left with a holder of no shares, stops every command"
-    with scenarios {
-  with_folder(debt_to_pass_on, () => {
-    replace_in("cod/transfers.csv", "Ann,3000", "Ann,2999")
-    expect_every_command_refuses(
-      `transfers.csv: holder "Dag" has 0 shares, but takes over 1 kg more debt than they hand over`
-    )
-    write_transfers(["2026,lease,Ann,Cy,1000", "2026,debt,Cy,Bo,33001"])
-    expect_every_command_refuses(
-      `transfers.csv: holder "Cy" hands over 1 kg more debt than their overrun and the debt they take over`
-    )
-  })
-}
-
-// Cy has no shares, is marked as closed, and has 1,000 kg unused after a lease to Bo.
-const account_to_close = Folder {
-  headings: Headings { holders: with_marks },
-  season: ["2027,100000,25000,10"],
-  groups: ["North,100", "South,100"],
-  holders: ["Ann,North,2,no", "Bo,South,1,", "Cy,South,0,yes"],
-  factors: ["whole,1", "gutted,1.25"],
-  last_season: ["2026,Ann,40000,0", "2026,Bo,20000,0", "2026,Cy,10000,0"],
-  landings: ["2026,Ann,whole,38000", "2026,Bo,whole,23000", "2026,Cy,gutted,4000"],
-  transfers: ["2026,lease,Cy,Bo,4000"],
-}
-
-test "a closed account is settled and summarized, and has no row in the balances" with scenarios {
-  with_folder(account_to_close, () => {
-    expect printed("balances cod").lines()[1..]
-      == ["2027,Ann,50000,2000,0,52000,0,78000,0", "2027,Bo,25000,1000,0,26000,0,78000,0"]
-    expect printed("settlement cod").lines() == [
-      settlement_headings,
-      "2026,Ann,40000,0,0,38000,0,0,0,0,2000,2000",
-      "2026,Bo,20000,4000,0,23000,0,0,0,0,1000,1000",
-      "2026,Cy,10000,0,4000,5000,0,0,0,0,1000,0",
-    ]
-    expect printed("summary cod").lines()[10..] == [
-      "Holder  Group    Base  Carryover  Deducted   Final  Still owed",
-      "Ann     North  50,000      2,000         0  52,000           0",
-      "Bo      South  25,000      1,000         0  26,000           0",
-      "Cy      South       0          0         0       0           0",
-      "Total          75,000      3,000         0  78,000           0",
-    ]
-  })
-}
-
-test "a holder with 0 shares who isn't marked keeps their row and their carryover" with scenarios {
-  with_folder(account_to_close, () => {
-    replace_in("cod/holders.csv", "Cy,South,0,yes", "Cy,South,0,No\nDi,North,0, YES \nEd,North,0,")
-    add_row("cod/last_season.csv", "2026,Di,3000,0\n2026,Ed,0,0")
-    expect printed("balances cod").lines()[1..] == [
-      "2027,Ann,50000,2000,0,52000,0,78600,0",
-      "2027,Ed,0,0,0,0,0,78600,0",
-      "2027,Bo,25000,1000,0,26000,0,78600,0",
-      "2027,Cy,0,600,0,600,0,78600,0",
-    ]
-  })
-}
-
-test "the next season opens with the closed holder deleted, left there or unmarked" with scenarios {
-  (listed, balance) =
-    each(("", ""), ("Cy,South,0,yes", ""), ("Cy,South,0,", "\n2028,Cy,0,0,0,0,0,74900,0"))
-  with_folder(account_to_close, () => {
-    write_file("cod/last_season.csv", printed("balances cod"))
-    replace_in("cod/season.csv", "2027", "2028")
-    replace_in("cod/holders.csv", "Cy,South,0,yes", listed)
-    write_file(
-      "cod/landings.csv",
-      "season,holder,form,weight_kg\n2027,Ann,whole,52000\n2027,Bo,whole,26100\n",
-    )
-    write_transfers([])
-    expect printed("balances cod").lines()[1..].join("\n")
-      == "2028,Ann,50000,0,0,50000,0,74900,0\n2028,Bo,25000,0,100,24900,0,74900,0{balance}"
-  })
-}
-
-test "a bad mark, or one on an account with shares or an overrun, stops every command"
-    with scenarios {
-  cannot = `holders.csv: holder "Cy" can't be closed, since`
-  (file, from, to, message) = each(
-    ("holders.csv", "yes", "y", `holders.csv, line 4: closed must be yes, no or blank, but is "y"`),
-    ("holders.csv", "0,yes", "0.00000001,yes", "{cannot} they still have shares"),
-    ("transfers.csv", "4000", "5001", "{cannot} they still owe an overrun of 1 kg"),
-    ("last_season.csv", "10000,0", "10000,1057", "{cannot} they still owe an overrun of 57 kg"),
-  )
-  with_folder(account_to_close, () => {
-    replace_in("cod/{file}", from, to)
-    expect_every_command_refuses(message)
-  })
-}
-
-test "the README's closed account, and the one that has to hand over its debt first"
-    with scenarios {
-  with_example(() => {
-    replace_in("cod/holders.csv", "\n", ",\n")
-    replace_in("cod/holders.csv", "shares,", "shares,closed")
-    replace_in("cod/holders.csv", "1210,", "0,yes")
-    replace_in("cod/holders.csv", "640,", "1850,")
-    page = printed(`statements cod --holder "Fulmar Boats"`).lines().map(line => "{line.trim()}")
-    expect page[5] == "This account is closed."
-    expect page[15..18] == [
-      "Unused: 158,007 - 0 - 118,522 = 39,485 kg",
-      "Carryover, none because the account is closed: 0 kg",
-      "Lapsed: 39,485 - 0 = 39,485 kg",
-    ]
-    expect not printed("balances cod").contains("Fulmar")
-
-    replace_in("cod/holders.csv", "Dunn,95,", "Dunn,0,yes")
-    expect run_command("balances cod") == refusal(
-      1,
-      `holders.csv: holder "Ida Dunn" can't be closed, since they still owe an overrun of 14197 kg`,
-    )
-    write_transfers(["2026,debt,Ida Dunn,Jon Dunn,14197"])
-    expect not printed("balances cod").contains("Ida")
-  })
-}
-
-test "a pasted heading doesn't drop the closed marks" with scenarios {
-  pasted = each("\u{a0}", "\u{200b}", "\u{200b}\u{a0}")
-  folder = Folder {
-    headings: Headings { holders: "holder,group,shares,closed{pasted}" },
-    season: ["2027,100000,25000,10"],
-    groups: ["North,100", "South,100"],
-    holders: ["Ann,North,2,", "Bo,South,1,", "Cy,South,0,yes"],
-    factors: ["whole,1", "gutted,1.25"],
-    last_season: ["2026,Ann,40000,0", "2026,Bo,20000,0", "2026,Cy,10000,0"],
-    landings: ["2026,Ann,whole,38000.25", "2026,Bo,gutted,8000.5", "2026,Bo,whole,13000"],
-  }
-
-  with_folder(folder, () => {
-    expect printed("balances cod").lines()[1..]
-      == ["2027,Ann,50000,2000,0,52000,0,73999,0", "2027,Bo,25000,0,3001,21999,0,73999,0"]
-  })
-}
-
-test "the README's two transfers that can leave a debt uncollected are accepted" with scenarios {
-  with_folder(account_to_close, () => {
-    replace_in("cod/holders.csv", "yes", "no")
-    write_transfers(["2026,lease,Cy,Bo,10000"])
-    expect printed("balances cod").contains("\n2027,Cy,0,0,0,0,5000,")
-    replace_in("cod/holders.csv", "Cy,South,0", "Cy,South,0.00000001")
-    write_transfers(["2026,lease,Cy,Ann,5000", "2026,debt,Bo,Cy,3000"])
-    expect printed("balances cod").contains("\n2027,Cy,0,0,0,0,3000,")
-  })
-}
-
-test "a mark doesn't hide a lost row, which may have held a debt" with scenarios {
-  with_folder(two_holders, () => {
-    write_file("cod/holders.csv", "holder,group,shares,closed\nAnn,North,2,\nBo,South,0,yes\n")
-    replace_in("cod/last_season.csv", "2026,Bo,0,3000\n", "")
-    expect_every_command_refuses(
-      `last_season.csv: holder "Bo" has no row. Without both columns of totals every holder needs one, and a newcomer's has 0 and 0`
-    )
   })
 }
 

@@ -1,16 +1,11 @@
 import ./folders {
-  Folder, Headings, records, records_of, with_marks, with_total_weight, with_totals,
+  Folder, Headings, lookalikes, records_with, records_of, verdict, with_marks, with_total_weight,
+  with_totals,
 }
 import ./samples { Landing, Sample }
-import ./transfers { Totals }
-
-fn Records.refusal(self) -> Text {
-  _ = @fishery() catch problem { return problem.text() }
-  "accepted"
-}
 
 test "the sheets are joined by name, whatever the case, and put in order" {
-  fishery = records(
+  fishery = records_with(
     groups: "North,12.5",
     holders: "ann,SOUTH,1",
     factors: "filleted,2.6",
@@ -38,66 +33,67 @@ test "the sheets are joined by name, whatever the case, and put in order" {
 }
 
 test "there's one season, whose reserve fits in its catch" {
-  expect records(season: "").refusal() == "season.csv: there's no season below the headings"
-  expect records(season: "2027,9,0,0\n2028,9,0,0").refusal()
+  expect verdict(records_with(season: "")) == "season.csv: there's no season below the headings"
+  expect verdict(records_with(season: "2027,9,0,0\n2028,9,0,0"))
     == "season.csv, line 3: there can be only one season"
-  expect records(season: "2027,9,10,0").refusal()
+  expect verdict(records_with(season: "2027,9,10,0"))
     == "season.csv, line 2: the reserve is more than the allowable catch"
-  expect records(season: "2027,9,9,0").refusal() == "accepted"
-  expect records(season: "2027/28,9,0,0").refusal()
+  expect verdict(records_with(season: "2027,9,9,0")) == "accepted"
+  expect verdict(records_with(season: "2027/28,9,0,0"))
     == `season.csv, line 2: season must be a year, but is "2027/28"`
 }
 
 test "nothing is listed twice" {
-  expect records(groups: "south,5").refusal() == `groups.csv, line 3: group "south" is listed twice`
-  expect records(holders: "BO,South,1").refusal()
+  expect verdict(records_with(groups: "south,5"))
+    == `groups.csv, line 3: group "south" is listed twice`
+  expect verdict(records_with(holders: "BO,South,1"))
     == `holders.csv, line 3: holder "BO" is listed twice`
-  expect records(factors: "gutted,2").refusal()
+  expect verdict(records_with(factors: "gutted,2"))
     == `factors.csv, line 3: form "gutted" is listed twice`
-  expect records(last: "2026,Bo,1,0").refusal()
+  expect verdict(records_with(last: "2026,Bo,1,0"))
     == `last_season.csv, line 3: holder "Bo" is listed twice`
 }
 
 test "every name has to be known" {
-  expect records(holders: "Cy,Suoth,1").refusal()
+  expect verdict(records_with(holders: "Cy,Suoth,1"))
     == `holders.csv, line 3: group "Suoth" isn't in groups.csv`
-  expect records(last: "2026,Cy,0,50").refusal()
+  expect verdict(records_with(last: "2026,Cy,0,50"))
     == `last_season.csv, line 3: holder "Cy" isn't in holders.csv`
-  expect records(landed: "2026,Cy,gutted,1").refusal()
+  expect verdict(records_with(landed: "2026,Cy,gutted,1"))
     == `landings.csv, line 3: holder "Cy" isn't in holders.csv`
-  expect records(landed: "2026,Bo,whole,1").refusal()
+  expect verdict(records_with(landed: "2026,Bo,whole,1"))
     == `landings.csv, line 3: form "whole" isn't in factors.csv`
 }
 
 test "a holder with landings needs a row in last_season.csv, even where a newcomer doesn't" {
-  var sheets = records(holders: "Cy,South,1")
+  var sheets = records_with(holders: "Cy,South,1")
   sheets.last_season.text = each(
     "season,holder,allocation_kg,owed_kg",
     "season,holder,allocation_kg,owed_kg,total_allocation_kg,total_owed_kg\n2026,Bo,500,7,500,7",
   )
   sheets.landings.text = "season,holder,form,weight_kg\n2026,Cy,gutted,1"
-  expect sheets.refusal() == `landings.csv, line 2: holder "Cy" isn't in last_season.csv`
+  expect verdict(sheets) == `landings.csv, line 2: holder "Cy" isn't in last_season.csv`
 }
 
 test "balances from another season are refused" {
-  expect records(season: "2028,9,0,0").refusal()
+  expect verdict(records_with(season: "2028,9,0,0"))
     == "last_season.csv, line 2: season 2026 isn't the one before 2028"
 }
 
 test "numbers are checked as they come in" {
-  expect records(groups: "North,101").refusal()
+  expect verdict(records_with(groups: "North,101"))
     == `groups.csv, line 3: cap_percent must be from 0 to 100, with at most 4 decimal places, but is "101"`
-  expect records(factors: "filleted,0.38").refusal()
+  expect verdict(records_with(factors: "filleted,0.38"))
     == `factors.csv, line 3: factor must be 1 or more, with at most 4 decimal places, but is "0.38"`
-  expect records(landed: "2026,Bo,gutted,-4").refusal()
+  expect verdict(records_with(landed: "2026,Bo,gutted,-4"))
     == `landings.csv, line 3: weight_kg must be 0 or more, with at most 3 decimal places, but is "-4"`
-  expect records(landed: "2026,Bo,gutted,9223372036854775").refusal()
+  expect verdict(records_with(landed: "2026,Bo,gutted,9223372036854775"))
     == "landings.csv, line 3: the weights are too large to add up"
 }
 
 test "weights, shares, factors and percentages keep their decimals" {
   [with_point, without] = ["25.000", "25"].map(
-    number => records(
+    number => records_with(
       season: "2027,1000,100,{number}",
       groups: "North,{number}",
       holders: "Cy,North,{number}",
@@ -111,7 +107,7 @@ test "weights, shares, factors and percentages keep their decimals" {
 
 test "somebody has to hold shares" {
   holders = Sheet { file: "holders.csv", text: "holder,group,shares\nBo,South,0" }
-  expect Records { ..records(), holders }.refusal() == "holders.csv: nobody holds any shares"
+  expect verdict(Records { ..records_with(), holders }) == "holders.csv: nobody holds any shares"
 }
 
 fn expect_read_back(sample: Sample) {
@@ -159,7 +155,7 @@ test "a mistake in any cell of any sheet is refused, with its file, line and col
           damaged[r][c] = mistake
           var changed = copy sheets
           changed[s].text = damaged.map(row => row.join(",")).join("\n")
-          expect records_of(changed).refusal().starts_with("{sheet.file}, line {r + 1}: {column} ")
+          expect verdict(records_of(changed)).starts_with("{sheet.file}, line {r + 1}: {column} ")
         }
       }
     }
@@ -174,36 +170,31 @@ test "every column of every sheet is needed" {
       var changed = copy sheets
       renamed = headings.split(',').map(name => if name == column { "other" } else { name })
       changed[s].text = "{renamed.join(",")}\n{rows else ""}"
-      expect records_of(changed).refusal() == "{sheet.file}: there's no {column} column"
+      expect verdict(records_of(changed)) == "{sheet.file}: there's no {column} column"
     }
   }
 }
 
 test "balances are refused if any row is from an earlier or a later season" {
   year = each(2025, 2027, 2028)
-  expect records(holders: "Cy,South,1", last: "{year},Cy,0,50").refusal()
+  expect verdict(records_with(holders: "Cy,South,1", last: "{year},Cy,0,50"))
     == "last_season.csv, line 3: season {year} isn't the one before 2027"
 }
 
 test "a row that has only some of its cells isn't skipped as blank" {
-  expect records(landed: "2026,,gutted,5").refusal() == "landings.csv, line 3: holder is blank"
-  expect records(last: ",,,50").refusal()
+  expect verdict(records_with(landed: "2026,,gutted,5")) == "landings.csv, line 3: holder is blank"
+  expect verdict(records_with(last: ",,,50"))
     == `last_season.csv, line 3: season must be a year, but is ""`
 }
 
 test "a leaver's row in last_season.csv is checked like any other" {
-  expect records(holders: "Cy,South,0", last: "2026,Cy,0,0\n2026,Cy,0,50").refusal()
+  expect verdict(records_with(holders: "Cy,South,0", last: "2026,Cy,0,0\n2026,Cy,0,50"))
     == `last_season.csv, line 4: holder "Cy" is listed twice`
 }
 
 test "two equal rows are two landings" {
-  expect records(landed: "2026,Bo,gutted,10.5").fishery().groups[0].holders[0].landed[0].weight
+  expect records_with(landed: "2026,Bo,gutted,10.5").fishery().groups[0].holders[0].landed[0].weight
     == 21
-}
-
-test "names match beyond ASCII, whatever their case or how an accent was typed" {
-  expect records(groups: "Þórshöfn,5\n\u{a0}ÞÓRSHO\u{308}FN,5").refusal()
-    == "groups.csv, line 4: group \"ÞÓRSHO\u{308}FN\" is listed twice"
 }
 
 test "totals allow a newcomer, a row of zeros, and more kilograms than one row can hold" {
@@ -217,147 +208,8 @@ test "totals allow a newcomer, a row of zeros, and more kilograms than one row c
       """,
   }
 
-  expect Records { ..records(holders: "Cy,South,1\nDi,South,1"), last_season }.refusal()
+  expect verdict(Records { ..records_with(holders: "Cy,South,1\nDi,South,1"), last_season })
     == "accepted"
-}
-
-test "an invisible character doesn't give a group a second cap" {
-  expect records(groups: "South\u{200b},60").refusal()
-    == "groups.csv, line 3: group \"South\u{200b}\" is listed twice"
-}
-
-const invisibles: List<Text> = [
-  "\u{ad}",
-  "\u{200b}",
-  "\u{200c}",
-  "\u{200d}",
-  "\u{2060}",
-  "\u{fe0f}",
-  "\u{feff}",
-]
-
-const gaps: List<Text> = ["  ", "\u{a0}", "\u{2009}", "\u{202f}", "\u{3000}", " \u{200b} "]
-
-// Spellings of an ASCII name that staff couldn't tell from it on a screen.
-fn lookalikes(name: Str) -> List<Text> {
-  var spellings = gaps.flat_map(gap => [name.replace(" ", gap), "{gap}{name}{gap}"])
-  for at in 0..=name.size {
-    for invisible in invisibles { spellings.push("{name[..at]}{invisible}{name[at..]}") }
-  }
-
-  spellings
-}
-
-// Gives a group, a holder and a form the same name. Each other spelling can't be listed beside it,
-// and can be used to refer to it.
-fn expect_one_name(name: Str, spellings: [Text]) {
-  (groups, holders, factors) = ("{name},5", "{name},{name},1", "{name},2")
-  plain = records(
-    groups: groups,
-    holders: holders,
-    factors: factors,
-    last: "2026,{name},0,9",
-    landed: "2026,{name},{name},3",
-  ).fishery()
-  for other in spellings {
-    expect records(groups: "{groups}\n{other},5").refusal().ends_with("is listed twice")
-    expect records(holders: "{name},South,1\n{other},South,1")
-      .refusal()
-      .ends_with("is listed twice")
-    expect records(factors: "{factors}\n{other},2").refusal().ends_with("is listed twice")
-    expect records(
-      groups: groups,
-      holders: "{name},{other},1",
-      factors: factors,
-      last: "2026,{other},0,9",
-      landed: "2026,{other},{other},3",
-    ).fishery() == plain
-  }
-}
-
-test "names that look the same are the same, in every sheet" {
-  expect_one_name("A b", lookalikes("A b"))
-}
-
-const hyphens = "-\u{2010}\u{2011}\u{2012}\u{2013}\u{2014}\u{2015}\u{2212}"
-const apostrophes = "'\u{2018}\u{2019}\u{2bc}"
-
-test "every kind of hyphen and of apostrophe is the same, wherever it is in a name" {
-  name = each("O'Neil Co-op", "'t Hoen", "Dunns' - '88", "-'a-'b")
-  spellings = hyphens.char_list().flat_map(hyphen => {
-    apostrophes.char_list().map(mark => name.replace("-", "{hyphen}").replace("'", "{mark}"))
-  })
-
-  for spelling in spellings { expect_one_name(spelling, spellings) }
-}
-
-test "so is every kind of i" {
-  spellings: List<Text> = ["Kir", "KIR", "Kır", "KİR", "KI\u{307}R"]
-  for spelling in spellings { expect_one_name(spelling, spellings) }
-}
-
-// Each kind has capitals, accented letters, and letters from beyond its alphabet's first block.
-table Piece | choices: Str {
-  latin     | "eOéßＡ"
-  greek     | "οΑάἀ"
-  cyrillic  | "еОйԛ"
-  unseen    | "\u{301}\u{323}\u{483}\u{20dd}\u{ad}\u{200b}\u{3164}\u{fe0f}"
-  other     | " -'\u{2bc}.7µ鱈ա"
-}
-
-// Names that have these pieces in order, and between them use every choice of each.
-fn names_of(pieces: [Piece]) -> List<Text> {
-  List.filled_by(9, n => {
-    var name = "1"
-    for i, piece in pieces {
-      choices = piece.choices.char_list()
-      name.push_char(choices[(n + i) % choices.size])
-    }
-
-    name
-  })
-}
-
-fn expect_refused_if_mixed(pieces: [Piece]) {
-  seen = pieces.filter(piece => piece != :unseen).map(piece => piece.name).join(" ")
-  is_mixed = ["latin greek", "latin cyrillic", "greek latin", "cyrillic latin"].any(
-    pair => seen.contains(pair)
-  )
-  for name in names_of(pieces) {
-    for (sheets, place) in [
-      (records(groups: "{name},5"), "groups.csv, line 3: group"),
-      (records(holders: "{name},South,1", last: "2026,{name},0,0"), "holders.csv, line 3: holder"),
-      (records(factors: "{name},2"), "factors.csv, line 3: form"),
-    ] {
-      if is_mixed {
-        expect sheets.refusal().starts_with("{place} \"{name.trim()}\" has a Latin letter next to")
-      } else {
-        expect sheets.refusal() == "accepted"
-      }
-    }
-  }
-}
-
-test "a name is refused just if a reader would see a Latin letter next to a Greek or Cyrillic one" {
-  expect_refused_if_mixed([each(Piece.all), each(Piece.all), each(Piece.all)])
-}
-
-test "so is a name of any length" (pieces: List<Piece>) { expect_refused_if_mixed(pieces) }
-
-test "a name that looks blank is blank" {
-  for name in invisibles + gaps {
-    expect records(holders: "{name},South,1").refusal() == "holders.csv, line 3: holder is blank"
-  }
-}
-
-test "names that look different stay apart" {
-  expect records(groups: "A b,1\nAb,1\nA-b,1\nA'b,1\nÁb,1\nAb',1").refusal() == "accepted"
-}
-
-test "a name matches with or without an apostrophe in front" {
-  name = each("88 Boats", "'88 Boats", "''88 Boats")
-  fishery = records(holders: "'88 Boats,South,1", last: "2026,{name},0,9").fishery()
-  expect fishery.groups[0].holders[0].last.owed == 9
 }
 
 // Gives each landing in turn to `landed_in`, and leaves the others in their own season.
@@ -371,7 +223,7 @@ fn expect_landings_count_once(sample: Sample, landed_in: Int) {
     if landed_in == sample.year - 1 {
       expect sheets.fishery() == sample.fishery()
     } else {
-      expect sheets.refusal()
+      expect verdict(sheets)
         == "landings.csv, line {r + 1}: season {landed_in} isn't the one before {sample.year}"
     }
   }
@@ -390,34 +242,34 @@ test "so does any sample's landing, from any year" (seed: u64, landed_in: u16) {
 
 test "landings can be empty just if nobody had an allocation, whatever they owed" {
   (bo, cy, owed) = (each(0, 1), each(0, 1), each(0, 9))
-  var sheets = records(holders: "Cy,South,{each(0, 1)}")
+  var sheets = records_with(holders: "Cy,South,{each(0, 1)}")
   sheets.last_season.text =
     "season,holder,allocation_kg,owed_kg\n2026,Bo,{bo},{owed}\n2026,Cy,{cy},{owed}"
   sheets.landings.text = "season,holder,form,weight_kg{each("", "\n", "\r\n\r\n, ,,\r\n")}"
   if bo + cy == 0 {
-    expect sheets.refusal() == "accepted"
+    expect verdict(sheets) == "accepted"
   } else {
-    expect sheets.refusal().starts_with("landings.csv: it has no rows")
+    expect verdict(sheets).starts_with("landings.csv: it has no rows")
   }
 
   sheets.landings.text.add("\n2026,Bo,gutted,0")
-  expect sheets.refusal() == "accepted"
+  expect verdict(sheets) == "accepted"
 }
 
 test "a first season needs only headings, and landings.csv's include season" {
-  var sheets = records()
+  var sheets = records_with()
   sheets.last_season.text = "season,holder,allocation_kg,owed_kg{each("", "\n,,,\n")}"
   sheets.landings.text = "season,holder,form,weight_kg"
-  expect sheets.refusal() == "accepted"
+  expect verdict(sheets) == "accepted"
   sheets.landings.text = "holder,form,weight_kg"
-  expect sheets.refusal() == "landings.csv: there's no season column"
+  expect verdict(sheets) == "landings.csv: there's no season column"
 }
 
 test "a landing's date is ignored" {
-  var sheets = records()
+  var sheets = records_with()
   date = each("2025-12-31", "2027-01-04", "")
   sheets.landings.text = "date,holder,form,weight_kg,season\n{date},Bo,gutted,10.5,2026"
-  expect sheets.fishery() == records().fishery()
+  expect sheets.fishery() == records_with().fishery()
 }
 
 test "a newcomer needs a row unless there are both totals, and the first by name is asked for" {
@@ -430,7 +282,7 @@ test "a newcomer needs a row unless there are both totals, and the first by name
 
   // The order of name isn't that of their rows, their groups, their bytes or their numbers.
   var sheets =
-    records(groups: "North,5", holders: "H2,North,1\nh10,South,0\nCy,North,1\nann,South,1")
+    records_with(groups: "North,5", holders: "H2,North,1\nh10,South,0\nCy,North,1\nann,South,1")
   sheets.last_season.text = "season,holder,allocation_kg,owed_kg{headings}\n2026,Bo,500,7{totals}"
   var missing = List<Text>()
   for name in ["ann", "Cy", "h10", "H2"] {
@@ -442,79 +294,17 @@ test "a newcomer needs a row unless there are both totals, and the first by name
   }
 
   if missing.is_empty() or totals == ",500,7" {
-    expect sheets.refusal() == "accepted"
+    expect verdict(sheets) == "accepted"
   } else {
-    expect sheets.refusal().starts_with("last_season.csv: holder \"{missing[0]}\" has no row.")
+    expect verdict(sheets).starts_with("last_season.csv: holder \"{missing[0]}\" has no row.")
   }
 }
 
 test "a missing holder is named even if their landing or a lone total would also stop the run" {
   (heading, total) = each(("", ""), (",total_allocation_kg", ",500"), (",total_owed_kg", ",7"))
-  var sheets = records(holders: "Cy,South,1")
+  var sheets = records_with(holders: "Cy,South,1")
   sheets.last_season.text = "season,holder,allocation_kg,owed_kg{heading}\n2026,Cy,0,0{total}"
-  expect sheets.refusal().starts_with(`last_season.csv: holder "Bo" has no row.`)
-}
-
-// Bo and Cy have rows in last_season.csv, and Di is a newcomer with none.
-fn with_transfers(rows: Str) -> Records {
-  Folder {
-    headings: Headings { last_season: with_totals },
-    holders: ["Bo,South,2.5", "Cy,South,1", "Di,South,1"],
-    last_season: ["2026,Bo,500,7,500,7", "2026,Cy,0,0,500,7"],
-    transfers: [rows],
-  }.records()
-}
-
-test "a transfers.csv with only headings is the same as none" {
-  sheets = with_transfers(each("", "\n, ,,,\n"))
-  expect sheets.fishery() == Records { ..sheets, transfers: none }.fishery()
-}
-
-test "two equal rows are two transfers, and a kind can be in any case" {
-  rows = "2026,lease,Bo,Cy,4\n2026,lease,Bo,Cy,4\n2026, Lease ,CY,bo,1\n2026,DEBT,Cy,Bo,20"
-  expect with_transfers(rows).fishery().groups[0].holders.map(holder => holder.last.transfers) == [
-    Totals { leased_in: 1, leased_out: 8, debt_in: 20 },
-    Totals { leased_in: 8, leased_out: 1, debt_out: 20 },
-    Totals {},
-  ]
-}
-
-test "a bad transfer is refused at its line" {
-  (row, problem) = each(
-    ("2025,lease,Bo,Cy,1", "season 2025 isn't the one before 2027"),
-    ("2027,debt,Bo,Cy,1", "season 2027 isn't the one before 2027"),
-    ("2026,Sale,Bo,Cy,1", `kind must be lease or debt, but is "Sale"`),
-    ("2026,lease,Zed,Cy,1", `from_holder "Zed" isn't in holders.csv`),
-    ("2026,debt,Bo,Zed,1", `to_holder "Zed" isn't in holders.csv`),
-    ("2026,debt,di,Cy,1", `from_holder "Di" isn't in last_season.csv`),
-    ("2026,lease,Bo,Di,1", `to_holder "Di" isn't in last_season.csv`),
-    ("2026,lease,Bo,'BO\u{200b},1", "from_holder and to_holder are the same holder"),
-    ("2026,lease,Bo,Cy,0", "amount_kg must be above 0"),
-    ("2026,lease,Bo,Cy,9223372036854775807", "the amounts are too large to add up"),
-  )
-  expect with_transfers("2026,lease,Bo,Cy,1\n{row}").refusal() == "transfers.csv, line 3: {problem}"
-}
-
-fn with_mark(cell: Str) -> Records {
-  var sheets = records(last: "2026,Cy,0,0")
-  sheets.holders.text = "holder, Closed ,group,shares\nBo,,South,2.5\nCy,{cell},South,0"
-  sheets
-}
-
-test "yes marks an account as closed, in any case and with spaces at its ends" {
-  fishery = with_mark(each("yes", "YES", " yEs ", "\u{a0}Yes\t")).fishery()
-  expect fishery.groups[0].holders.map(holder => holder.is_closed) == [false, true]
-}
-
-test "no and a blank are the same as no column" {
-  expect with_mark(each("no", " NO ", "", "  ")).fishery()
-    == records(holders: "Cy,South,0", last: "2026,Cy,0,0").fishery()
-}
-
-test "any other mark is a mistake at its line" {
-  cell = each("y", "n", "true", "1", "0", "-", "closed", "yes.", "y es", "yes no", "2026")
-  expect with_mark(cell).refusal()
-    == "holders.csv, line 3: closed must be yes, no or blank, but is \"{cell}\""
+  expect verdict(sheets).starts_with(`last_season.csv: holder "Bo" has no row.`)
 }
 
 test "every mark in the sheets reaches the fishery" {
@@ -566,7 +356,7 @@ fn expect_total_decides(sample: Sample) {
       expect sheets.fishery() == entered.fishery()
     } else {
       sum = samples.decimal(entered.grams(), 3)
-      expect sheets.refusal()
+      expect verdict(sheets)
         == "landings.csv: weight_kg adds up to {sum}, but total_weight_kg in season.csv is {total}"
     }
   }
@@ -579,31 +369,32 @@ test "with a total, a season opens just if its weights add up to that, and then 
 test "so does any sample's season" (seed: u64) { expect_total_decides(samples.draw(seed)) }
 
 test "a total is written like a landed weight" {
-  expect records().with_total_weight(each("10.5", " 10.500 ", "010.50000")).refusal() == "accepted"
+  expect verdict(records_with().with_total_weight(each("10.5", " 10.500 ", "010.50000")))
+    == "accepted"
 }
 
 test "any other total is a mistake at its line, and so is a blank one" {
   cell = each("", "-10.5", "+10.5", "1e1", "10.5001", "10.5 kg", "n/a", "9223372036854776")
-  expect records().with_total_weight(cell).refusal()
+  expect verdict(records_with().with_total_weight(cell))
     == "season.csv, line 2: total_weight_kg must be 0 or more, with at most 3 decimal places, but is \"{cell}\""
 }
 
 test "a total of 0 is checked, and so is a landings.csv with no rows" {
-  var sheets = records()
-  expect sheets.with_total_weight("0").refusal()
+  var sheets = records_with()
+  expect verdict(sheets.with_total_weight("0"))
     == "landings.csv: weight_kg adds up to 10.5, but total_weight_kg in season.csv is 0"
   sheets.landings.text = "season,holder,form,weight_kg"
-  expect sheets.with_total_weight("100").refusal()
+  expect verdict(sheets.with_total_weight("100"))
     == "landings.csv: weight_kg adds up to 0, but total_weight_kg in season.csv is 100"
-  expect sheets.with_total_weight("0").refusal().starts_with("landings.csv: it has no rows")
+  expect verdict(sheets.with_total_weight("0")).starts_with("landings.csv: it has no rows")
 }
 
 test "both figures are given even if the weights add up to more than one weight can be" {
-  sheets = records(
+  sheets = records_with(
     factors: "whole,1",
     landed: "2026,Bo,gutted,9000000000000000\n2026,Bo,whole,9000000000000000.001",
   )
-  expect sheets.with_total_weight("0.01").refusal()
+  expect verdict(sheets.with_total_weight("0.01"))
     == "landings.csv: weight_kg adds up to 18000000000000010.501, but total_weight_kg in season.csv is 0.01"
 }
 
@@ -625,7 +416,7 @@ test "headings that look the same are the same, for every column of every sheet"
   wrong = each("", "weight", "allocation", "owed")
   sheets = sheets_with_every_column(wrong)
   plain = records_of(sheets)
-  expect (plain.refusal() == "accepted") == (wrong == "")
+  expect (verdict(plain) == "accepted") == (wrong == "")
   for s, sheet in sheets {
     (line, rows) = sheet.text.cut('\n')
     headings = line.split(',').map(heading => "{heading}")
@@ -634,7 +425,7 @@ test "headings that look the same are the same, for every column of every sheet"
         var pasted = copy headings, changed = copy sheets
         pasted[c] = spelling
         changed[s].text = "{pasted.join(",")}\n{rows else ""}"
-        expect records_of(changed).refusal() == plain.refusal()
+        expect verdict(records_of(changed)) == verdict(plain)
         if wrong == "" { expect records_of(changed).fishery() == plain.fishery() }
       }
     }
