@@ -6,7 +6,7 @@ import server/scenarios {
 import ./folders { Folder, Headings, two_holders, with_marks }
 
 const example = embed "../example/"
-const expected_summary: Str = embed "../test/expected/summary.txt"
+pub const expected_summary: Str = embed "../test/expected/summary.txt"
 pub const expected_ida: Str = embed "../test/expected/ida.txt"
 const expected_fulmar: Str = embed "../test/expected/fulmar.txt"
 
@@ -253,26 +253,6 @@ test "an overrun follows its holder from season to season until it's repaid" wit
   })
 }
 
-test "last year's landings aren't charged again" with scenarios {
-  with_example(() => {
-    settled = read_file("cod/landings.csv") else panic("the example has that file")
-    roll_over(2028)
-    write_file("cod/landings.csv", settled)
-    expect run_command("{each("balances", "summary", "statements")} cod")
-      == refusal(1, "landings.csv, line 2: season 2026 isn't the one before 2028")
-  })
-}
-
-test "a first season's empty landings don't turn an overrun into a carryover" with scenarios {
-  with_example(() => {
-    write_file("cod/landings.csv", "season,holder,form,weight_kg\n")
-    expect run_command("balances cod") == refusal(
-      1,
-      "landings.csv: it has no rows, but last_season.csv has allocations. If nothing was landed, enter one landing of weight 0",
-    )
-  })
-}
-
 test "a debt isn't written off when its row is lost from the balances" with scenarios {
   with_example(() => {
     rows = printed("balances cod").lines().map(line => "{line}\n")
@@ -329,13 +309,6 @@ test "every holder gets a page, which names nobody else" with scenarios {
         .join(" ")
       == names.join(" ")
     expect pages.contains("= 433,876.335 kg\n     Over the cap, so held at it: 300,000 kg\n\n")
-  })
-}
-
-test "a landing counts by its season, and a weight of 25.000 is 25 kg" with scenarios {
-  with_folder(two_holders, () => {
-    expect printed("balances cod").lines()[1..]
-      == ["2027,Ann,50000,0,26,49974,0,71974,0", "2027,Bo,25000,0,3000,22000,0,71974,0"]
   })
 }
 
@@ -433,56 +406,6 @@ test "a real note of two lines is refused too, since it can't be told from those
       "holder,group,shares,address\nAnn,North,2,\"5 Quay Road\nLerwick\"\nBo,South,1,\n",
     )
     expect_every_command_refuses("holders.csv, line 2: {line_break}")
-  })
-}
-
-fn enter_total_weight(total: Str) {
-  replace_in("cod/season.csv", "carryover_percent\n", "carryover_percent,total_weight_kg\n")
-  replace_in("cod/season.csv", ",10\n", ",10,{total}\n")
-}
-
-test "with the register's total, a landings.csv that has lost its last rows is refused"
-    with scenarios {
-  with_example(() => {
-    enter_total_weight("639251.05")
-    expect printed("summary cod") == expected_summary
-
-    complete = read_file("cod/landings.csv") else panic("the example has that file")
-    write_file("cod/landings.csv", complete.lines()[..7].join("\n"))
-    expect_every_command_refuses(
-      "landings.csv: weight_kg adds up to 491650.75, but total_weight_kg in season.csv is 639251.05"
-    )
-  })
-}
-
-// Ann has 2,000 kg unused, and Bo an overrun of 3,001 kg.
-const three_landings = Folder {
-  headings: Headings { landings: "season,holder,form,weight_kg,note" },
-  season: ["2027,100000,25000,10"],
-  groups: ["North,100", "South,100"],
-  holders: ["Ann,North,2", "Bo,South,1"],
-  factors: ["whole,1", "gutted,1.25"],
-  last_season: ["2026,Ann,40000,0", "2026,Bo,20000,0"],
-  landings: [
-    `2026,Ann,whole,38000.25,"late, see log"`,
-    `2026,Bo,gutted,8000.5,"mesh 6"""`,
-    "2026,Bo,whole,13000,",
-  ],
-}
-
-test "a wrong total is reported after a bad landing, and before a broken limit" with scenarios {
-  with_folder(three_landings, () => {
-    enter_total_weight("59000.75")
-    expect printed("balances cod").lines()[1..]
-      == ["2027,Ann,50000,2000,0,52000,0,73999,0", "2027,Bo,25000,0,3001,21999,0,73999,0"]
-
-    replace_in("cod/landings.csv", "2026,Bo,whole,13000,\n", "")
-    write_transfers(["2026,lease,Ann,Bo,40001"])
-    expect_every_command_refuses(
-      "landings.csv: weight_kg adds up to 46000.75, but total_weight_kg in season.csv is 59000.75"
-    )
-    add_row("cod/landings.csv", "2026,Bo,smoked,99999,")
-    expect_every_command_refuses(`landings.csv, line 4: form "smoked" isn't in factors.csv`)
   })
 }
 

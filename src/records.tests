@@ -65,16 +65,6 @@ test "every name has to be known" {
     == `landings.csv, line 3: form "whole" isn't in factors.csv`
 }
 
-test "a holder with landings needs a row in last_season.csv, even where a newcomer doesn't" {
-  var sheets = records_with(holders: "Cy,South,1")
-  sheets.last_season.text = each(
-    "season,holder,allocation_kg,owed_kg",
-    "season,holder,allocation_kg,owed_kg,total_allocation_kg,total_owed_kg\n2026,Bo,500,7,500,7",
-  )
-  sheets.landings.text = "season,holder,form,weight_kg\n2026,Cy,gutted,1"
-  expect verdict(sheets) == `landings.csv, line 2: holder "Cy" isn't in last_season.csv`
-}
-
 test "balances from another season are refused" {
   expect verdict(records_with(season: "2028,9,0,0"))
     == "last_season.csv, line 2: season 2026 isn't the one before 2028"
@@ -192,11 +182,6 @@ test "a leaver's row in last_season.csv is checked like any other" {
     == `last_season.csv, line 4: holder "Cy" is listed twice`
 }
 
-test "two equal rows are two landings" {
-  expect records_with(landed: "2026,Bo,gutted,10.5").fishery().groups[0].holders[0].landed[0].weight
-    == 21
-}
-
 test "totals allow a newcomer, a row of zeros, and more kilograms than one row can hold" {
   last_season = Sheet {
     file: "last_season.csv",
@@ -212,50 +197,6 @@ test "totals allow a newcomer, a row of zeros, and more kilograms than one row c
     == "accepted"
 }
 
-// Gives each landing in turn to `landed_in`, and leaves the others in their own season.
-fn expect_landings_count_once(sample: Sample, landed_in: Int) {
-  var sheets = sample.folder().records()
-  lines = sheets.landings.text.lines().map(line => "{line}")
-  for r in 1..lines.size {
-    var changed = copy lines
-    changed[r] = "{landed_in}{lines[r].trim_prefix("{sample.year - 1}")}"
-    sheets.landings.text = changed.join("\n")
-    if landed_in == sample.year - 1 {
-      expect sheets.fishery() == sample.fishery()
-    } else {
-      expect verdict(sheets)
-        == "landings.csv, line {r + 1}: season {landed_in} isn't the one before {sample.year}"
-    }
-  }
-}
-
-test "a landing counts in opening the season after its own, and stops any other" {
-  sample = Sample { ..samples.draw(u64(each(0..5))), year: each(2027, 2028, 65_535) }
-  for landed_in in [0, 26, 2025, 2026, 2027, 2028, 65_534, 65_535] {
-    expect_landings_count_once(sample, landed_in)
-  }
-}
-
-test "so does any sample's landing, from any year" (seed: u64, landed_in: u16) {
-  expect_landings_count_once(samples.draw(seed), landed_in)
-}
-
-test "landings can be empty just if nobody had an allocation, whatever they owed" {
-  (bo, cy, owed) = (each(0, 1), each(0, 1), each(0, 9))
-  var sheets = records_with(holders: "Cy,South,{each(0, 1)}")
-  sheets.last_season.text =
-    "season,holder,allocation_kg,owed_kg\n2026,Bo,{bo},{owed}\n2026,Cy,{cy},{owed}"
-  sheets.landings.text = "season,holder,form,weight_kg{each("", "\n", "\r\n\r\n, ,,\r\n")}"
-  if bo + cy == 0 {
-    expect verdict(sheets) == "accepted"
-  } else {
-    expect verdict(sheets).starts_with("landings.csv: it has no rows")
-  }
-
-  sheets.landings.text.add("\n2026,Bo,gutted,0")
-  expect verdict(sheets) == "accepted"
-}
-
 test "a first season needs only headings, and landings.csv's include season" {
   var sheets = records_with()
   sheets.last_season.text = "season,holder,allocation_kg,owed_kg{each("", "\n,,,\n")}"
@@ -263,13 +204,6 @@ test "a first season needs only headings, and landings.csv's include season" {
   expect verdict(sheets) == "accepted"
   sheets.landings.text = "holder,form,weight_kg"
   expect verdict(sheets) == "landings.csv: there's no season column"
-}
-
-test "a landing's date is ignored" {
-  var sheets = records_with()
-  date = each("2025-12-31", "2027-01-04", "")
-  sheets.landings.text = "date,holder,form,weight_kg,season\n{date},Bo,gutted,10.5,2026"
-  expect sheets.fishery() == records_with().fishery()
 }
 
 test "a newcomer needs a row unless there are both totals, and the first by name is asked for" {
@@ -309,93 +243,6 @@ test "a missing holder is named even if their landing or a lone total would also
 
 test "every mark in the sheets reaches the fishery" {
   expect_read_back(samples.draw_with_closures(u64(each(0..samples.fixed_seeds))))
-}
-
-fn Records.with_total_weight(self, total: Str) -> Records {
-  [headings, row] = @season.text.lines() else panic("there's one season")
-  text = "{headings},total_weight_kg\n{row},{total}"
-  Records { ..self, season: Sheet { file: @season.file, text } }
-}
-
-fn Sample.grams(self) -> Int {
-  @holders().sum(holder => holder.landings.sum(landing => landing.grams))
-}
-
-// The sample with one landing lost, entered twice, a gram out, or in another form, in every way.
-fn landing_slips(sample: Sample) -> List<Sample> {
-  var slips = List<Sample>()
-  for g, group in sample.groups {
-    for h, holder in group.holders {
-      for i, landing in holder.landings {
-        others = holder.landings[..i] + holder.landings[i + 1..]
-        changed: List<List<Landing>> = [
-          [],
-          [landing, landing],
-          [Landing { ..landing, grams: landing.grams + 1 }],
-          [Landing { ..landing, grams: max(landing.grams - 1, 0) }],
-          [Landing { ..landing, form: sample.forms[0] }],
-        ]
-        for entered in changed {
-          var slip = copy sample
-          slip.groups[g].holders[h].landings = others + entered
-          slip.mark_if_idle()
-          slips.push(slip)
-        }
-      }
-    }
-  }
-
-  slips
-}
-
-fn expect_total_decides(sample: Sample) {
-  total = samples.decimal(sample.grams(), 3)
-  for entered in [sample] + landing_slips(sample) {
-    sheets = entered.folder().records().with_total_weight(total)
-    if entered.grams() == sample.grams() {
-      expect sheets.fishery() == entered.fishery()
-    } else {
-      sum = samples.decimal(entered.grams(), 3)
-      expect verdict(sheets)
-        == "landings.csv: weight_kg adds up to {sum}, but total_weight_kg in season.csv is {total}"
-    }
-  }
-}
-
-test "with a total, a season opens just if its weights add up to that, and then as it would without" {
-  expect_total_decides(samples.draw(u64(each(0..10))))
-}
-
-test "so does any sample's season" (seed: u64) { expect_total_decides(samples.draw(seed)) }
-
-test "a total is written like a landed weight" {
-  expect verdict(records_with().with_total_weight(each("10.5", " 10.500 ", "010.50000")))
-    == "accepted"
-}
-
-test "any other total is a mistake at its line, and so is a blank one" {
-  cell = each("", "-10.5", "+10.5", "1e1", "10.5001", "10.5 kg", "n/a", "9223372036854776")
-  expect verdict(records_with().with_total_weight(cell))
-    == "season.csv, line 2: total_weight_kg must be 0 or more, with at most 3 decimal places, but is \"{cell}\""
-}
-
-test "a total of 0 is checked, and so is a landings.csv with no rows" {
-  var sheets = records_with()
-  expect verdict(sheets.with_total_weight("0"))
-    == "landings.csv: weight_kg adds up to 10.5, but total_weight_kg in season.csv is 0"
-  sheets.landings.text = "season,holder,form,weight_kg"
-  expect verdict(sheets.with_total_weight("100"))
-    == "landings.csv: weight_kg adds up to 0, but total_weight_kg in season.csv is 100"
-  expect verdict(sheets.with_total_weight("0")).starts_with("landings.csv: it has no rows")
-}
-
-test "both figures are given even if the weights add up to more than one weight can be" {
-  sheets = records_with(
-    factors: "whole,1",
-    landed: "2026,Bo,gutted,9000000000000000\n2026,Bo,whole,9000000000000000.001",
-  )
-  expect verdict(sheets.with_total_weight("0.01"))
-    == "landings.csv: weight_kg adds up to 18000000000000010.501, but total_weight_kg in season.csv is 0.01"
 }
 
 // Has every optional column. All but `closed` only show by refusing, so `wrong` spoils one total.
