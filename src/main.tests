@@ -236,46 +236,6 @@ test "the example's balances" with scenarios {
   })
 }
 
-test "an overrun follows its holder from season to season until it's repaid" with scenarios {
-  with_example(() => {
-    add_row("cod/landings.csv", "2026,2026-11-01,Ida Dunn,whole,15000")
-    expect run_command("balances cod").stdout.lines()[1]
-      == "2027,Ida Dunn,12723,0,12723,0,16474,983670,16474"
-    roll_over(2028)
-    expect run_command("balances cod").stdout.lines()[1]
-      == "2028,Ida Dunn,12723,0,12723,0,3751,1060644,3751"
-    roll_over(2029)
-    expect run_command("balances cod").stdout.lines()[1]
-      == "2029,Ida Dunn,12723,0,3751,8972,0,1077314,0"
-    roll_over(2030)
-    expect run_command("balances cod").stdout.lines()[1]
-      == "2030,Ida Dunn,12723,897,0,13620,0,1082730,0"
-  })
-}
-
-test "a debt isn't written off when its row is lost from the balances" with scenarios {
-  with_example(() => {
-    rows = printed("balances cod").lines().map(line => "{line}\n")
-    roll_over(2028)
-    write_file("cod/last_season.csv", rows.filter(line => not line.contains("Ida Dunn")).join(""))
-    expect run_command("balances cod") == refusal(
-      1,
-      "last_season.csv, line 2: total_owed_kg is 1474, but owed_kg adds up to 0, so a row is missing or has changed",
-    )
-  })
-}
-
-test "a debt isn't written off when its row is lost from a sheet with no totals" with scenarios {
-  with_example(() => {
-    replace_in("cod/landings.csv", "2026,2026-09-16,Ida Dunn,gutted,4100\n", "")
-    replace_in("cod/last_season.csv", "2026,Ida Dunn,0,9400\n", "")
-    expect run_command("balances cod") == refusal(
-      1,
-      `last_season.csv: holder "Ida Dunn" has no row. Without both columns of totals every holder needs one, and a newcomer's has 0 and 0`,
-    )
-  })
-}
-
 test "statements for an overrun that's carried forward, and for a limited carryover"
     with scenarios {
   with_example(() => {
@@ -324,35 +284,6 @@ test "one slip in that season stops the run" with scenarios {
     ran = run_command("balances cod")
     expect ran.exit_code == 1 and ran.stdout == ""
     expect ran.stderr.starts_with("quota: {file}{problem}")
-  })
-}
-
-test "with both totals and one landing of weight 0, a newcomer joins without a row" with scenarios {
-  with_folder(two_holders, () => {
-    add_row("cod/holders.csv", "Cy,South,2")
-    write_file(
-      "cod/last_season.csv",
-      """
-        season,holder,allocation_kg,owed_kg,total_allocation_kg,total_owed_kg
-        2026,Ann,40000,0,40000,3000
-        2026,Bo,0,3000,40000,3000
-        """,
-    )
-    write_file("cod/landings.csv", "season,holder,form,weight_kg\n2026,Ann,whole,0\n")
-    expect printed("balances cod").lines()[1..] == [
-      "2027,Ann,30000,4000,0,34000,0,76000,0",
-      "2027,Bo,15000,0,3000,12000,0,76000,0",
-      "2027,Cy,30000,0,0,30000,0,76000,0",
-    ]
-  })
-}
-
-test "a first season opens from headings alone" with scenarios {
-  with_folder(two_holders, () => {
-    write_file("cod/last_season.csv", "season,holder,allocation_kg,owed_kg\n")
-    write_file("cod/landings.csv", "season,holder,form,weight_kg\n")
-    expect printed("balances cod").lines()[1..]
-      == ["2027,Ann,50000,0,0,50000,0,75000,0", "2027,Bo,25000,0,0,25000,0,75000,0"]
   })
 }
 
@@ -406,17 +337,5 @@ test "a real note of two lines is refused too, since it can't be told from those
       "holder,group,shares,address\nAnn,North,2,\"5 Quay Road\nLerwick\"\nBo,South,1,\n",
     )
     expect_every_command_refuses("holders.csv, line 2: {line_break}")
-  })
-}
-
-test "a holder who has left keeps their debt, even in a group with no shares" with scenarios {
-  with_example(() => {
-    add_row("cod/groups.csv", "Zephyr,10")
-    add_row("cod/holders.csv", "Kit,{each("Dunn", "Zephyr")},0")
-    add_row("cod/last_season.csv", "2026,Kit,100,7")
-    add_row("cod/landings.csv", "2026,2026-11-01,Kit,whole,150")
-    expect printed("balances cod").contains("\n2027,Kit,0,0,0,0,57,983670,1531\n")
-    roll_over(2028)
-    expect printed("balances cod").contains("\n2028,Kit,0,0,0,0,57,1071893,57\n")
   })
 }

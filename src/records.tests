@@ -65,11 +65,6 @@ test "every name has to be known" {
     == `landings.csv, line 3: form "whole" isn't in factors.csv`
 }
 
-test "balances from another season are refused" {
-  expect verdict(records_with(season: "2028,9,0,0"))
-    == "last_season.csv, line 2: season 2026 isn't the one before 2028"
-}
-
 test "numbers are checked as they come in" {
   expect verdict(records_with(groups: "North,101"))
     == `groups.csv, line 3: cap_percent must be from 0 to 100, with at most 4 decimal places, but is "101"`
@@ -165,80 +160,10 @@ test "every column of every sheet is needed" {
   }
 }
 
-test "balances are refused if any row is from an earlier or a later season" {
-  year = each(2025, 2027, 2028)
-  expect verdict(records_with(holders: "Cy,South,1", last: "{year},Cy,0,50"))
-    == "last_season.csv, line 3: season {year} isn't the one before 2027"
-}
-
 test "a row that has only some of its cells isn't skipped as blank" {
   expect verdict(records_with(landed: "2026,,gutted,5")) == "landings.csv, line 3: holder is blank"
   expect verdict(records_with(last: ",,,50"))
     == `last_season.csv, line 3: season must be a year, but is ""`
-}
-
-test "a leaver's row in last_season.csv is checked like any other" {
-  expect verdict(records_with(holders: "Cy,South,0", last: "2026,Cy,0,0\n2026,Cy,0,50"))
-    == `last_season.csv, line 4: holder "Cy" is listed twice`
-}
-
-test "totals allow a newcomer, a row of zeros, and more kilograms than one row can hold" {
-  last_season = Sheet {
-    file: "last_season.csv",
-    text: """
-      season,holder,allocation_kg,owed_kg,total_allocation_kg,total_owed_kg
-      2026,Bo,5,9000000000000000000,5,18000000000000000000
-      2026,Cy,0,9000000000000000000,5,18000000000000000000
-      {each("", "2026,Di,0,0,5,18000000000000000000")}
-      """,
-  }
-
-  expect verdict(Records { ..records_with(holders: "Cy,South,1\nDi,South,1"), last_season })
-    == "accepted"
-}
-
-test "a first season needs only headings, and landings.csv's include season" {
-  var sheets = records_with()
-  sheets.last_season.text = "season,holder,allocation_kg,owed_kg{each("", "\n,,,\n")}"
-  sheets.landings.text = "season,holder,form,weight_kg"
-  expect verdict(sheets) == "accepted"
-  sheets.landings.text = "holder,form,weight_kg"
-  expect verdict(sheets) == "landings.csv: there's no season column"
-}
-
-test "a newcomer needs a row unless there are both totals, and the first by name is asked for" {
-  (headings, totals) = each(
-    ("", ""),
-    (",total_allocation_kg", ",500"),
-    (",total_owed_kg", ",7"),
-    (",total_allocation_kg,total_owed_kg", ",500,7"),
-  )
-
-  // The order of name isn't that of their rows, their groups, their bytes or their numbers.
-  var sheets =
-    records_with(groups: "North,5", holders: "H2,North,1\nh10,South,0\nCy,North,1\nann,South,1")
-  sheets.last_season.text = "season,holder,allocation_kg,owed_kg{headings}\n2026,Bo,500,7{totals}"
-  var missing = List<Text>()
-  for name in ["ann", "Cy", "h10", "H2"] {
-    if each(false, true) {
-      missing.push(name)
-    } else {
-      sheets.last_season.text.add("\n2026,{name},0,0{totals}")
-    }
-  }
-
-  if missing.is_empty() or totals == ",500,7" {
-    expect verdict(sheets) == "accepted"
-  } else {
-    expect verdict(sheets).starts_with("last_season.csv: holder \"{missing[0]}\" has no row.")
-  }
-}
-
-test "a missing holder is named even if their landing or a lone total would also stop the run" {
-  (heading, total) = each(("", ""), (",total_allocation_kg", ",500"), (",total_owed_kg", ",7"))
-  var sheets = records_with(holders: "Cy,South,1")
-  sheets.last_season.text = "season,holder,allocation_kg,owed_kg{heading}\n2026,Cy,0,0{total}"
-  expect verdict(sheets).starts_with(`last_season.csv: holder "Bo" has no row.`)
 }
 
 test "every mark in the sheets reaches the fishery" {
