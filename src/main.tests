@@ -124,41 +124,6 @@ test "the order of the rows doesn't decide a tie" with scenarios {
   })
 }
 
-test "a mistake in the files stops the run before anything is printed" with scenarios {
-  with_example(() => {
-    add_row("cod/landings.csv", "2026,2026-11-01,Ida Dunn,smoked,5")
-    expect run_command("{each("summary", "balances", "statements", "settlement")} cod")
-      == refusal(1, `landings.csv, line 12: form "smoked" isn't in factors.csv`)
-  })
-}
-
-test "ditto marks in a column that's ignored don't hide a landing" with scenarios {
-  with_example(() => {
-    add_row("cod/landings.csv", "2026,\",Ida Dunn,whole,5000\n2026,\",Aurora Trawl,whole,1")
-    expect run_command("balances cod") == refusal(1, "landings.csv, line 12: {line_break}")
-  })
-}
-
-test "a reserve of 25.000 isn't read as 25 kg" with scenarios {
-  with_example(() => {
-    replace_in("cod/season.csv", "25000", "25.000")
-    expect run_command("balances cod") == refusal(
-      1,
-      `season.csv, line 2: reserve_kg must be a whole number of kilograms, in digits alone, but is "25.000"`,
-    )
-  })
-}
-
-test "an allocation of 205.000 isn't read as 205 kg" with scenarios {
-  with_example(() => {
-    replace_in("cod/last_season.csv", "205000", "205.000")
-    expect run_command("balances cod") == refusal(
-      1,
-      `last_season.csv, line 2: allocation_kg must be a whole number of kilograms, in digits alone, but is "205.000"`,
-    )
-  })
-}
-
 test "an amount that's too large stops the run" with scenarios {
   with_example(() => {
     add_row("cod/landings.csv", "2026,2026-11-01,Ida Dunn,filleted,900000000000")
@@ -269,73 +234,5 @@ test "every holder gets a page, which names nobody else" with scenarios {
         .join(" ")
       == names.join(" ")
     expect pages.contains("= 433,876.335 kg\n     Over the cap, so held at it: 300,000 kg\n\n")
-  })
-}
-
-test "one slip in that season stops the run" with scenarios {
-  (file, from, to, problem) = each(
-    ("landings.csv", "25.000,2026", "25,2025", ", line 3: season 2025 isn't the one before 2027"),
-    ("landings.csv", "season", "other", ": there's no season column"),
-    ("season.csv", "25000", "25.000", ", line 2: reserve_kg must be"),
-    ("last_season.csv", "2026,Bo,0,3000\n", "", `: holder "Bo" has no row`),
-  )
-  with_folder(two_holders, () => {
-    replace_in("cod/{file}", from, to)
-    ran = run_command("balances cod")
-    expect ran.exit_code == 1 and ran.stdout == ""
-    expect ran.stderr.starts_with("quota: {file}{problem}")
-  })
-}
-
-const line_break = "a quote isn't closed on this line. Remove the line break or the stray quote"
-
-test "two stray quotes don't lose a landing, whatever commas are between them" with scenarios {
-  with_example(() => {
-    write_file(
-      "cod/landings.csv",
-      """
-        season,holder,form,weight_kg,note
-        2026,Cormorant Ltd,gutted,120400.5,"late, see log
-        2026,Cormorant Ltd,filleted,18200,mesh 6"
-        """,
-    )
-    expect_every_command_refuses("landings.csv, line 2: {line_break}")
-  })
-}
-
-test "ditto marks in three columns don't lose a landing or a transfer" with scenarios {
-  (file, headings, rows) = each(
-    (
-      "landings.csv",
-      "season,holder,form,weight_kg",
-      ["2026,Ann,whole,38000.25", "2026,Bo,gutted,8000.5", "2026,Bo,whole,13000"],
-    ),
-    (
-      "transfers.csv",
-      "season,kind,from_holder,to_holder,amount_kg",
-      ["2026,lease,Ann,Bo,1", "2026,lease,Ann,Bo,2", "2026,lease,Ann,Bo,3"],
-    ),
-  )
-  with_folder(two_holders, () => {
-    write_file(
-      "cod/{file}",
-      """
-        {headings},port,vessel,buyer
-        {rows[0]},Lerwick,Shag,Hay
-        {rows[1]},",","
-        {rows[2]},",","
-        """,
-    )
-    expect_every_command_refuses("{file}, line 3: {line_break}")
-  })
-}
-
-test "a real note of two lines is refused too, since it can't be told from those" with scenarios {
-  with_folder(two_holders, () => {
-    write_file(
-      "cod/holders.csv",
-      "holder,group,shares,address\nAnn,North,2,\"5 Quay Road\nLerwick\"\nBo,South,1,\n",
-    )
-    expect_every_command_refuses("holders.csv, line 2: {line_break}")
   })
 }

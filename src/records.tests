@@ -1,3 +1,4 @@
+// Joining the sheets into a fishery. The rules for each sheet are tested in src/rules/.
 import ./folders {
   Folder, Headings, lookalikes, records_with, records_of, verdict, with_marks, with_total_weight,
   with_totals,
@@ -65,31 +66,6 @@ test "every name has to be known" {
     == `landings.csv, line 3: form "whole" isn't in factors.csv`
 }
 
-test "numbers are checked as they come in" {
-  expect verdict(records_with(groups: "North,101"))
-    == `groups.csv, line 3: cap_percent must be from 0 to 100, with at most 4 decimal places, but is "101"`
-  expect verdict(records_with(factors: "filleted,0.38"))
-    == `factors.csv, line 3: factor must be 1 or more, with at most 4 decimal places, but is "0.38"`
-  expect verdict(records_with(landed: "2026,Bo,gutted,-4"))
-    == `landings.csv, line 3: weight_kg must be 0 or more, with at most 3 decimal places, but is "-4"`
-  expect verdict(records_with(landed: "2026,Bo,gutted,9223372036854775"))
-    == "landings.csv, line 3: the weights are too large to add up"
-}
-
-test "weights, shares, factors and percentages keep their decimals" {
-  [with_point, without] = ["25.000", "25"].map(
-    number => records_with(
-      season: "2027,1000,100,{number}",
-      groups: "North,{number}",
-      holders: "Cy,North,{number}",
-      factors: "dried,{number}",
-      last: "2026,Cy,0,0",
-      landed: "2026,Cy,dried,{number}",
-    ).fishery()
-  ) else panic("there are two")
-  expect with_point == without
-}
-
 test "somebody has to hold shares" {
   holders = Sheet { file: "holders.csv", text: "holder,group,shares\nBo,South,0" }
   expect verdict(Records { ..records_with(), holders }) == "holders.csv: nobody holds any shares"
@@ -113,93 +89,6 @@ test "and so are any sample's transfers" (seed: u64) {
   expect_read_back(samples.draw_with_transfers(seed))
 }
 
-const dotted: List<Text> = ["0.5", "25.000", "25000.0", "0.", ".0"]
-
-// For each column of each sheet, what mustn't be accepted there. A blank is tried in all of them.
-table mistakes(column: Str) -> List<Text> {
-  "season"                             => ["2026.5", "-2026", "+2026", "67562"]
-  "holder" or "group" or "form"        => ["a\tb", "a\u{202e}b", "a\u{435}"]
-  "from_holder" or "to_holder"         => ["a\tb", "nobody", "a\u{435}"]
-  "kind"                               => ["sale", "leases", "lease debt", "0"]
-  "amount_kg"                          => ["0", "00", "-1", "+1", "1e2", `"1,000"`, "9223372036854775808"] + dotted
-  "shares"                             => ["-1", "+1", "1e2", "0.000000001", "92233720369"]
-  "cap_percent" or "carryover_percent" => ["-1", "1e1", "10%", "100.0001", "0.00001"]
-  "factor"                             => ["0", "0.9999", "1e0", "1.00001", "1.1.1"]
-  "weight_kg"                          => ["-1", "1e2", "0.0001", "5kg", `"1,000"`]
-  else                                 => ["-1", "1e2", "n/a", `"1,000"`, "9223372036854775808"] + dotted
-}
-
-test "a mistake in any cell of any sheet is refused, with its file, line and column" {
-  sheets = samples.draw_with_transfers(u64(each(0..10))).folder().sheets()
-  for s, sheet in sheets {
-    rows = sheet.text.lines().map(line => line.split(',').map(cell => "{cell}"))
-    for r in 1..rows.size {
-      for c, column in rows[0] {
-        for mistake in mistakes(column) + [""] {
-          var damaged = copy rows
-          damaged[r][c] = mistake
-          var changed = copy sheets
-          changed[s].text = damaged.map(row => row.join(",")).join("\n")
-          expect verdict(records_of(changed)).starts_with("{sheet.file}, line {r + 1}: {column} ")
-        }
-      }
-    }
-  }
-}
-
-test "every column of every sheet is needed" {
-  sheets = samples.draw(0).folder().sheets()
-  for s, sheet in sheets {
-    (headings, rows) = sheet.text.cut('\n')
-    for column in headings.split(',') {
-      var changed = copy sheets
-      renamed = headings.split(',').map(name => if name == column { "other" } else { name })
-      changed[s].text = "{renamed.join(",")}\n{rows else ""}"
-      expect verdict(records_of(changed)) == "{sheet.file}: there's no {column} column"
-    }
-  }
-}
-
-test "a row that has only some of its cells isn't skipped as blank" {
-  expect verdict(records_with(landed: "2026,,gutted,5")) == "landings.csv, line 3: holder is blank"
-  expect verdict(records_with(last: ",,,50"))
-    == `last_season.csv, line 3: season must be a year, but is ""`
-}
-
 test "every mark in the sheets reaches the fishery" {
   expect_read_back(samples.draw_with_closures(u64(each(0..samples.fixed_seeds))))
-}
-
-// Has every optional column. All but `closed` only show by refusing, so `wrong` spoils one total.
-fn sheets_with_every_column(wrong: Str) -> List<Sheet> {
-  weight = if wrong == "weight" { "10.6" } else { "10.5" }
-  allocation = if wrong == "allocation" { 4 } else { 3 }
-  owed = if wrong == "owed" { 4 } else { 3 }
-  Folder {
-    headings: Headings { season: with_total_weight, holders: with_marks, last_season: with_totals },
-    season: ["2027,9,1,10,{weight}"],
-    holders: ["Bo,South,1,", "Cy,South,0,yes"],
-    last_season: ["2026,Bo,0,3,{allocation},{owed}", "2026,Cy,3,0,{allocation},{owed}"],
-    transfers: ["2026,lease,Cy,Bo,1"],
-  }.sheets()
-}
-
-test "headings that look the same are the same, for every column of every sheet" {
-  wrong = each("", "weight", "allocation", "owed")
-  sheets = sheets_with_every_column(wrong)
-  plain = records_of(sheets)
-  expect (verdict(plain) == "accepted") == (wrong == "")
-  for s, sheet in sheets {
-    (line, rows) = sheet.text.cut('\n')
-    headings = line.split(',').map(heading => "{heading}")
-    for c, heading in headings {
-      for spelling in lookalikes(heading) {
-        var pasted = copy headings, changed = copy sheets
-        pasted[c] = spelling
-        changed[s].text = "{pasted.join(",")}\n{rows else ""}"
-        expect verdict(records_of(changed)) == verdict(plain)
-        if wrong == "" { expect records_of(changed).fishery() == plain.fishery() }
-      }
-    }
-  }
 }
