@@ -1,5 +1,6 @@
-// These tests run the real main on a simulated machine. Its folder cod starts with the example, and
-// the tests of generated samples write over that.
+// Runs the real main on a simulated machine, whose folder cod holds the season. The helpers are
+// shared with src/rules/, which has a file of tests for each subject. The tests here are of the
+// command line, and of files and output that can't be read or written.
 import server/scenarios {
   CommandResult, main_host, read_file, run_command, start_command, write_file,
 }
@@ -8,7 +9,6 @@ import ./folders { Folder, Headings, two_holders, with_marks }
 const example = embed "../example/"
 pub const expected_summary: Str = embed "../test/expected/summary.txt"
 pub const expected_ida: Str = embed "../test/expected/ida.txt"
-const expected_fulmar: Str = embed "../test/expected/fulmar.txt"
 
 pub const settlement_headings = "season,holder,allocation_kg,leased_in_kg,leased_out_kg,landed_kg,owed_kg,debt_in_kg,debt_out_kg,overrun_kg,unused_kg,carryover_kg"
 
@@ -34,7 +34,7 @@ pub fn write_transfers(rows: [Text]) {
 }
 
 pub fn add_row(path: Str, row: Str) {
-  write_file(path, "{read_file(path) else panic("the example has that file")}{row}\n")
+  write_file(path, "{read_file(path) else panic("the folder has that file")}{row}\n")
 }
 
 pub fn add_newcomer(name: Str, group: Str, shares: Int) {
@@ -43,7 +43,7 @@ pub fn add_newcomer(name: Str, group: Str, shares: Int) {
 }
 
 pub fn replace_in(path: Str, from: Str, to: Str) {
-  text = read_file(path) else panic("the example has that file")
+  text = read_file(path) else panic("the folder has that file")
   expect text.contains(from)
   write_file(path, text.replace(from, to))
 }
@@ -86,52 +86,6 @@ pub fn expect_every_command_refuses(message: Str) {
   }
 }
 
-test "the example's summary" with scenarios {
-  with_example(() => {
-    expect run_command("summary cod") == CommandResult { stdout: expected_summary }
-  })
-}
-
-test "the summary shows what the caps couldn't hold" with scenarios {
-  with_example(() => {
-    write_file(
-      "cod/groups.csv",
-      "group,cap_percent\nNorthern Seafoods,20\nHarbour Co-op,20\nSkerry Family,20\nDunn,20",
-    )
-    expect run_command("summary cod").stdout.lines()[2..6] == [
-      "Base allocations                    800,000",
-      "Reserve set aside                    25,000",
-      "Reserve that no group could take    175,003",
-      "Allowable catch                   1,000,003",
-    ]
-  })
-}
-
-test "the order of the rows doesn't decide a tie" with scenarios {
-  with_example(() => {
-    write_file(
-      "cod/season.csv",
-      "season,allowable_catch_kg,reserve_kg,carryover_percent\n2027,1,0,0",
-    )
-    write_file("cod/groups.csv", "group,cap_percent\n{each("a,100\nB,100", "B,100\na,100")}")
-    write_file(
-      "cod/holders.csv",
-      "holder,group,shares\n{each("x,a,1\nY,a,1\nW,B,2", "W,B,2\nY,a,1\nx,a,1")}",
-    )
-    write_file("cod/last_season.csv", "season,holder,allocation_kg,owed_kg")
-    write_file("cod/landings.csv", "season,holder,form,weight_kg")
-    expect run_command("summary cod").stdout.contains("\nx       a         1  ")
-  })
-}
-
-test "an amount that's too large stops the run" with scenarios {
-  with_example(() => {
-    add_row("cod/landings.csv", "2026,2026-11-01,Ida Dunn,filleted,900000000000")
-    expect run_command("summary cod")
-      == refusal(1, `the kilograms of holder "Ida Dunn" are too large to add up`)
-  })
-}
-
 test "a sheet that's missing or empty isn't taken for one with no rows" with scenarios {
   name = example[each(0..6)].0
   with_example(() => {
@@ -140,14 +94,6 @@ test "a sheet that's missing or empty isn't taken for one with no rows" with sce
     write_file("cod/{name}", "")
     ran = run_command("balances cod")
     expect ran.exit_code == 1 and ran.stdout == "" and ran.stderr.starts_with("quota: {name}: ")
-  })
-}
-
-test "too many shares stop the run" with scenarios {
-  with_example(() => {
-    add_newcomer("Kit", "Dunn", 90_000_000_000)
-    add_newcomer("Lou", each("Dunn", "Skerry Family"), 90_000_000_000)
-    expect run_command("summary cod") == refusal(1, "the shares are too large to add up")
   })
 }
 
@@ -186,53 +132,5 @@ test "a damaged file is accepted or refused, and never causes a panic" (
     } else {
       expect ran.exit_code == 0
     }
-  })
-}
-
-test "the example's balances" with scenarios {
-  with_example(() => {
-    expect run_command("balances cod").stdout.lines()[..5] == [
-      "season,holder,base_kg,carryover_kg,deducted_kg,allocation_kg,owed_kg,total_allocation_kg,total_owed_kg",
-      "2027,Ida Dunn,12723,0,12723,0,1474,983670,1474",
-      "2027,Jon Dunn,114510,0,0,114510,0,983670,1474",
-      "2027,Cormorant Ltd,185455,0,6689,178766,0,983670,1474",
-      "2027,Eider & Sons,114545,3190,0,117735,0,983670,1474",
-    ]
-  })
-}
-
-test "statements for an overrun that's carried forward, and for a limited carryover"
-    with scenarios {
-  with_example(() => {
-    expect run_command(`statements cod --holder "ida dunn"`)
-      == CommandResult { stdout: expected_ida }
-    expect run_command(`statements cod --holder "Fulmar Boats"`)
-      == CommandResult { stdout: expected_fulmar }
-    expect run_command("statements cod --holder Zed")
-      == refusal(2, `holder "Zed" isn't in holders.csv`)
-  })
-}
-
-test "a holder's own statement never comes with that of someone whose name is like theirs"
-    with scenarios {
-  with_example(() => {
-    add_newcomer("Ida Dunn Ltd", "Dunn", 0)
-    add_newcomer("Ida", "Dunn", 0)
-    expect run_command(`statements cod --holder "Ida Dunn"`)
-      == CommandResult { stdout: expected_ida }
-    expect run_command("statements cod --holder Jon")
-      == refusal(2, `holder "Jon" isn't in holders.csv`)
-  })
-}
-
-test "every holder gets a page, which names nobody else" with scenarios {
-  with_example(() => {
-    names = ["Ida", "Jon", "Cormorant", "Eider", "Aurora", "Boreal", "Fulmar", "Gannet"]
-    pages = run_command("statements cod").stdout
-    expect pages.split('\u{c}')
-        .map(page => names.filter(name => page.contains(name)).join("+"))
-        .join(" ")
-      == names.join(" ")
-    expect pages.contains("= 433,876.335 kg\n     Over the cap, so held at it: 300,000 kg\n\n")
   })
 }
