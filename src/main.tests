@@ -4,7 +4,7 @@
 import server/scenarios {
   CommandResult, main_host, read_file, run_command, start_command, write_file,
 }
-import ./folders { Folder, Headings, two_holders, with_marks }
+import ./folders { Folder, Headings }
 
 const example = embed "../example/"
 pub const expected_summary: Str = embed "../test/expected/summary.txt"

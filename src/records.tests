@@ -1,9 +1,6 @@
 // Joining the sheets into a fishery. The rules for each sheet are tested in src/rules/.
-import ./folders {
-  Folder, Headings, lookalikes, records_with, records_of, verdict, with_marks, with_total_weight,
-  with_totals,
-}
-import ./samples { Landing, Sample }
+import ./folders { records_with, verdict }
+import ./samples { Sample }
 
 test "the sheets are joined by name, whatever the case, and put in order" {
   fishery = records_with(
