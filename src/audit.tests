@@ -252,14 +252,16 @@ test "every statement's sums are right, and lead to what the model gives" (small
   audit_season(small.sample())
 }
 
-test "so they are with transfers, which only their own holders' statements show" (seed: u64) {
+test "statements pass the audit with any sample's transfers, which only their own holders see" (
+  seed: u64,
+) {
   audit_season(samples.draw_with_transfers(seed))
 }
 
-test "so they are with closed accounts, which say why nothing is carried over" {
+test "statements pass the audit with closed accounts, which say why nothing is carried over" {
   audit_season(samples.draw_with_closures(u64(each(0..samples.fixed_seeds))))
 }
 
-test "and with any sample's closed accounts" (seed: u64) {
+test "statements pass the audit with any sample's closed accounts" (seed: u64) {
   audit_season(samples.draw_with_closures(seed))
 }

@@ -106,7 +106,7 @@ test "balances that have lost anything are refused, unless every holder's figure
   expect_losses_noticed(u64(each(0..10)))
 }
 
-test "so are any sample's" (seed: u64) {
+test "any sample's balances are refused if they've lost a holder's figures" (seed: u64) {
   set_time_limit(120s)
   expect_losses_noticed(seed)
 }
@@ -139,4 +139,6 @@ test "a lost row never costs a debt or an allocation, whichever totals the sheet
   expect_lost_row_noticed(u64(each(0..20)))
 }
 
-test "nor does it in any sample" (seed: u64) { expect_lost_row_noticed(seed) }
+test "a lost row never costs a debt or an allocation in any sample" (seed: u64) {
+  expect_lost_row_noticed(seed)
+}

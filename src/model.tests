@@ -200,7 +200,9 @@ test "every holder gets what the model gives" (small: SmallFishery) {
   expect_as_modeled(small.sample())
 }
 
-test "so they do with fractions, large amounts and many rounds" (seed: u64) {
+test "every holder gets what the model gives, with fractions, large amounts and many rounds" (
+  seed: u64,
+) {
   expect_as_modeled(samples.draw(seed))
 }
 
@@ -228,7 +230,7 @@ test "the fixed samples reach the rare cases" {
   expect accounts.any(each => each.overrun == 1) and accounts.any(each => each.unused == 1)
 }
 
-test "with transfers too, every holder gets what the model gives" (seed: u64) {
+test "with transfers, every holder gets what the model gives" (seed: u64) {
   expect_as_modeled(samples.draw_with_transfers(seed))
 }
 
@@ -250,7 +252,9 @@ test "transfers keep the sum of the balances, the bases, the reserve and the lim
   expect_harmless_transfers(samples.draw_with_transfers(u64(each(0..samples.fixed_seeds))))
 }
 
-test "so do any sample's transfers" (seed: u64) {
+test "any sample's transfers keep the sum of the balances, the bases, the reserve and the limit" (
+  seed: u64,
+) {
   expect_harmless_transfers(samples.draw_with_transfers(seed))
 }
 
@@ -276,7 +280,7 @@ test "the fixed samples reach the rare cases of transfers" {
   expect reached.size == 8
 }
 
-test "with closed accounts too, every holder gets what the model gives" (seed: u64) {
+test "with closed accounts, every holder gets what the model gives" (seed: u64) {
   expect_as_modeled(samples.draw_with_closures(seed))
 }
 

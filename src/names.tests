@@ -38,7 +38,7 @@ test "an invisible character between two accents is ignored, even if folding mak
   expect name_key("α\u{345}\u{200b}\u{301}") == name_key("α\u{345}\u{301}")
 }
 
-test "other accents on an i still count, and so does a dot on another letter" {
+test "any accent but a dot counts on an i, and a dot counts on another letter" {
   keys = ["iz", "íz", "îz", "ïz", "įz", "ịz", "iż", "iéz", "iėz", "iez"].map(name => name_key(name))
   expect Set.of(keys).size == keys.size
 }

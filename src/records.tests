@@ -78,11 +78,11 @@ test "every holder and every figure in the sheets reaches the fishery" {
 
 test "any sample's sheets are read back" (seed: u64) { expect_read_back(samples.draw(seed)) }
 
-test "so is every transfer, in whatever order the rows come" {
+test "every transfer reaches the fishery, in whatever order the rows come" {
   expect_read_back(samples.draw_with_transfers(u64(each(0..samples.fixed_seeds))))
 }
 
-test "and so are any sample's transfers" (seed: u64) {
+test "any sample's transfers are read back" (seed: u64) {
   expect_read_back(samples.draw_with_transfers(seed))
 }
 

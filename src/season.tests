@@ -110,7 +110,7 @@ test "an account can't be closed with a kilogram of overrun, wherever that came 
     == `holder "Cy" can't be closed, since they still owe an overrun of 1 kg`
 }
 
-test "it can once the allocation, a lease or a buyer has covered all that was owed" {
+test "an account can be closed once the allocation, a lease or a buyer has covered its debt" {
   cy = each(
     leaver("Cy", owed: 10),
     Holder { ..leaver("Cy"), landed: [Landed { form: "gutted", weight: 8.399, factor: 1.25 }] },

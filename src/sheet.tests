@@ -134,6 +134,8 @@ test "whatever quotes two lines have, each is read as its own row or refused at 
   }
 }
 
-test "so is each line of any sheet" (rows: List<(Note, Note)>) {
+test "each line of any sheet is read as its own row or refused at its line" (
+  rows: List<(Note, Note)>,
+) {
   expect_lines_read_apart([(Note.empty, Note.empty)] + rows, each("\n", "\r\n"))
 }

@@ -58,11 +58,12 @@ test "the balances are the model's, season after season" with scenarios {
   with_example(() => expect_modeled_balances(u64(each(0..samples.fixed_seeds))))
 }
 
-test "so are any sample's balances" (seed: u64) with scenarios {
+test "any sample's balances are the model's, season after season" (seed: u64) with scenarios {
   with_example(() => expect_modeled_balances(seed))
 }
 
-test "so they are with transfers every season" (seed: u64) with scenarios {
+test "with transfers every season, any sample's balances are the model's" (seed: u64)
+    with scenarios {
   with_example(() => expect_modeled_balances(seed, has_transfers: true))
 }
 
@@ -155,7 +156,7 @@ test "every figure in the summary is the model's" with scenarios {
   with_example(() => expect_modeled_summary(samples.draw(u64(each(0..samples.fixed_seeds)))))
 }
 
-test "so is every figure in any sample's summary" (seed: u64) with scenarios {
+test "every figure in any sample's summary is the model's" (seed: u64) with scenarios {
   with_example(() => expect_modeled_summary(samples.draw(seed)))
 }
 
@@ -189,7 +190,7 @@ test "with transfers, every figure in the settlement and the summary is the mode
   })
 }
 
-test "so is every figure in any sample's settlement" (seed: u64) with scenarios {
+test "every figure in any sample's settlement is the model's" (seed: u64) with scenarios {
   with_example(() => expect_modeled_settlement(samples.draw_with_transfers(seed)))
 }
 
@@ -207,11 +208,11 @@ test "every statement has every step, and each figure comes from the files or an
   with_example(() => expect_audited_statements(samples.draw(u64(each(0..samples.fixed_seeds)))))
 }
 
-test "any sample's statements pass that audit" (seed: u64) with scenarios {
+test "any sample's printed statements pass the audit" (seed: u64) with scenarios {
   with_example(() => expect_audited_statements(samples.draw(seed)))
 }
 
-test "so do the statements of samples with transfers" with scenarios {
+test "with transfers, the printed statements pass the audit" with scenarios {
   with_example(() => {
     expect_audited_statements(samples.draw_with_transfers(u64(each(0..samples.fixed_seeds))))
   })
@@ -254,7 +255,7 @@ test "transfers are refused just when the model says, naming its holder and kilo
   })
 }
 
-test "so are any sample's transfers" (seed: u64) with scenarios {
+test "any sample's transfers are refused just when the model says" (seed: u64) with scenarios {
   with_example(() => { _ = expect_limits_as_modeled(seed) })
 }
 
@@ -291,7 +292,8 @@ test "with closed accounts, every figure is the model's, and the next season ope
   with_example(() => expect_modeled_closures(u64(each(0..samples.fixed_seeds))))
 }
 
-test "so it is with any sample's closed accounts" (seed: u64) with scenarios {
+test "with any sample's closed accounts, this season and the next are the model's" (seed: u64)
+    with scenarios {
   with_example(() => expect_modeled_closures(seed))
 }
 

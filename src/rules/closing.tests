@@ -20,12 +20,12 @@ test "yes marks an account as closed, in any case and with spaces at its ends" {
   expect fishery.groups[0].holders.map(holder => holder.is_closed) == [false, true]
 }
 
-test "no and a blank are the same as no column" {
+test "a closed mark of no or a blank is the same as no column" {
   expect with_mark(each("no", " NO ", "", "  ")).fishery()
     == records_with(holders: "Cy,South,0", last: "2026,Cy,0,0").fishery()
 }
 
-test "any other mark is a mistake at its line" {
+test "a closed mark that isn't yes, no or blank is a mistake at its line" {
   cell = each("y", "n", "true", "1", "0", "-", "closed", "yes.", "y es", "yes no", "2026")
   expect verdict(with_mark(cell))
     == "holders.csv, line 3: closed must be yes, no or blank, but is \"{cell}\""

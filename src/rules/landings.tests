@@ -64,7 +64,10 @@ test "a landing counts in opening the season after its own, and stops any other"
   }
 }
 
-test "so does any sample's landing, from any year" (seed: u64, landed_in: u16) {
+test "any sample's landing, from any year, counts only in opening the season after" (
+  seed: u64,
+  landed_in: u16,
+) {
   expect_landings_count_once(samples.draw(seed), landed_in)
 }
 
@@ -114,18 +117,18 @@ fn Records.with_total_weight(self, total: Str) -> Records {
   Records { ..self, season: Sheet { file: @season.file, text } }
 }
 
-test "a total is written like a landed weight" {
+test "a total weight is written like a landed weight" {
   expect verdict(records_with().with_total_weight(each("10.5", " 10.500 ", "010.50000")))
     == "accepted"
 }
 
-test "any other total is a mistake at its line, and so is a blank one" {
+test "a total weight that's blank, or isn't a weight, is a mistake at its line" {
   cell = each("", "-10.5", "+10.5", "1e1", "10.5001", "10.5 kg", "n/a", "9223372036854776")
   expect verdict(records_with().with_total_weight(cell))
     == "season.csv, line 2: total_weight_kg must be 0 or more, with at most 3 decimal places, but is \"{cell}\""
 }
 
-test "a total of 0 is checked, and so is a landings.csv with no rows" {
+test "a total weight of 0 is checked, and so is a landings.csv with no rows" {
   var sheets = records_with()
   expect verdict(sheets.with_total_weight("0"))
     == "landings.csv: weight_kg adds up to 10.5, but total_weight_kg in season.csv is 0"
@@ -135,7 +138,7 @@ test "a total of 0 is checked, and so is a landings.csv with no rows" {
   expect verdict(sheets.with_total_weight("0")).starts_with("landings.csv: it has no rows")
 }
 
-test "both figures are given even if the weights add up to more than one weight can be" {
+test "a wrong total weight gives both figures, even if the sum is more than one weight can be" {
   sheets = records_with(
     factors: "whole,1",
     landed: "2026,Bo,gutted,9000000000000000\n2026,Bo,whole,9000000000000000.001",
@@ -193,7 +196,11 @@ test "with a total, a season opens just if its weights add up to that, and then 
   expect_total_decides(samples.draw(u64(each(0..10))))
 }
 
-test "so does any sample's season" (seed: u64) { expect_total_decides(samples.draw(seed)) }
+test "with a total weight, any sample's season opens just if its weights add up to that" (
+  seed: u64,
+) {
+  expect_total_decides(samples.draw(seed))
+}
 
 fn enter_total_weight(total: Str) {
   replace_in("cod/season.csv", "carryover_percent\n", "carryover_percent,total_weight_kg\n")

@@ -20,7 +20,8 @@ test "a mistake in the files stops the run before anything is printed" with scen
   })
 }
 
-test "one slip in that season stops the run" with scenarios {
+test "a stale landing, a lost heading, a point in the reserve or a lost row stops the run"
+    with scenarios {
   (file, from, to, problem) = each(
     ("landings.csv", "25.000,2026", "25,2025", ", line 3: season 2025 isn't the one before 2027"),
     ("landings.csv", "season", "other", ": there's no season column"),
@@ -223,7 +224,8 @@ test "ditto marks in three columns don't lose a landing or a transfer" with scen
   })
 }
 
-test "a real note of two lines is refused too, since it can't be told from those" with scenarios {
+test "a real note of two lines is refused, since it can't be told from stray quotes"
+    with scenarios {
   with_folder(two_holders, () => {
     write_file(
       "cod/holders.csv",

@@ -56,7 +56,7 @@ test "every kind of hyphen and of apostrophe is the same, wherever it is in a na
   for spelling in spellings { expect_one_name(spelling, spellings) }
 }
 
-test "so is every kind of i" {
+test "every kind of i is the same letter, in every sheet" {
   spellings: List<Text> = ["Kir", "KIR", "Kır", "KİR", "KI\u{307}R"]
   for spelling in spellings { expect_one_name(spelling, spellings) }
 }
@@ -175,7 +175,9 @@ test "a name is refused just if a reader would see a Latin letter next to a Gree
   expect_refused_if_mixed([each(Piece.all), each(Piece.all), each(Piece.all)])
 }
 
-test "so is a name of any length" (pieces: List<Piece>) { expect_refused_if_mixed(pieces) }
+test "a name of any length is refused just if it mixes alphabets" (pieces: List<Piece>) {
+  expect_refused_if_mixed(pieces)
+}
 
 // A second spelling never gives a group a second cap.
 
