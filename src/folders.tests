@@ -42,6 +42,26 @@ pub const two_holders = Folder {
   landings: ["2026-11-02,Ann,gutted,32000.400,2026", "2027-01-04,Ann,whole,25.000,2026"],
 }
 
+// The caps take three rounds. Ann and Cy have kilograms unused, Bo has an overrun of 10 kg, and Di
+// one of 148 kg, which is more than her base.
+pub const four_groups = Folder {
+  season: ["2027,1001,100,10"],
+  groups: ["North,30", "East,30", "South,30", "West,30"],
+  holders: ["Ann,North,33.5", "Al,North,16.5", "Bo,East,28", "Cy,South,12", "Di,West,10"],
+  factors: ["whole,1", "gutted,1.25"],
+  last_season: [
+    "2026,Ann,205,0", "2026,Al,100,0", "2026,Bo,300,0", "2026,Cy,160,0", "2026,Di,0,90",
+  ],
+  landings: [
+    "2026,Ann,whole,100",
+    "2026,Al,whole,100",
+    "2026,Bo,gutted,248",
+    "2026,Cy,whole,155",
+    "2026,Di,gutted,30.2",
+    "2026,Di,whole,20",
+  ],
+}
+
 fn sheet_of(file: Str, headings: Str, rows: [Text]) -> Sheet {
   Sheet { file, text: "{headings}\n{rows.map(row => "{row}\n").join("")}" }
 }

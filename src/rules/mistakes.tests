@@ -1,8 +1,8 @@
 // A mistake in any sheet stops the run, and is never guessed at or skipped.
 import server/scenarios { run_command, write_file }
 import ../folders {
-  Folder, Headings, lookalikes, records_of, records_with, two_holders, verdict, with_marks,
-  with_total_weight, with_totals,
+  Folder, Headings, four_groups, lookalikes, records_of, records_with, two_holders, verdict,
+  with_marks, with_total_weight, with_totals,
 }
 import ../main {
   add_row, expect_every_command_refuses, refusal, replace_in, with_example, with_folder,
@@ -74,6 +74,17 @@ test "a row that has only some of its cells isn't skipped as blank" {
   expect verdict(records_with(landed: "2026,,gutted,5")) == "landings.csv, line 3: holder is blank"
   expect verdict(records_with(last: ",,,50"))
     == `last_season.csv, line 3: season must be a year, but is ""`
+}
+
+test "a row of blank cells is refused above the headings" with scenarios {
+  with_folder(Folder { ..four_groups, headings: Headings { factors: ",\nform,factor" } }, () => {
+    expect run_command("balances cod") == refusal(1, "factors.csv: there's no form column")
+  })
+}
+
+test "a row of blank cells is refused if it has the wrong number of them" {
+  expect verdict(records_with(factors: each(" ", ",,")))
+    == "factors.csv, line 3: a row has a different number of cells than the header"
 }
 
 // Numbers.

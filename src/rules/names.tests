@@ -126,6 +126,11 @@ test "a name that looks blank is blank" {
   }
 }
 
+test "a direction mark is refused in a name, though it's invisible" {
+  expect verdict(records_with(holders: "C{each("\u{200e}", "\u{200f}", "\u{202a}")}y,South,1"))
+    == "holders.csv, line 3: holder has a line break or another control character"
+}
+
 // Each kind has capitals, accented letters, and letters from beyond its alphabet's first block.
 table Piece | choices: Str {
   latin     | "eOéßＡ"
