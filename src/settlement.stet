@@ -61,11 +61,16 @@ fn LastSeason.held(self) -> i128 {
   i128(@allocation) + @transfers.leased_in - @transfers.leased_out
 }
 
+// All that's set against what the holder held.
+fn LastSeason.used(self, landed: Kg) -> i128 {
+  i128(landed) + @owed + @transfers.debt_in - @transfers.debt_out
+}
+
 // The overrun once every transfer is counted.
 pub fn LastSeason.overrun(self, landed: Kg) -> i128 {
   claim result == max(-balance(self, landed), 0)
 
-  max(i128(landed) + @owed + @transfers.debt_in - @transfers.debt_out - @held(), 0)
+  max(@used(landed) - @held(), 0)
 }
 
 // A limit on a holder's transfers that they broke, and by how many kilograms.
@@ -101,8 +106,8 @@ pub fn LastSeason.excess(self, landed: Kg, shares: Shares) -> Excess? {
   if held < 0 { return :leased_out(-held) }
 
   handed_over = i128(@transfers.debt_out) - @transfers.debt_in
-  overrun = max(i128(landed) + @owed - held, 0)
-  if handed_over > overrun { return :debt_out(handed_over - overrun) }
+  most_to_hand_over = max(i128(landed) + @owed - held, 0)
+  if handed_over > most_to_hand_over { return :debt_out(handed_over - most_to_hand_over) }
   if shares == 0 and handed_over < 0 { return :debt_in_without_shares(-handed_over) }
 
   none
@@ -138,8 +143,8 @@ pub fn settle(last: LastSeason, landed: Kg, carryover_percent: Percent, base: Kg
   }
 
   held = try Kg.of(last.held())
-  used = try Kg.of(i128(landed) + last.owed + last.transfers.debt_in - last.transfers.debt_out)
-  overrun = max(used - held, 0)
+  used = try Kg.of(last.used(landed))
+  overrun = Kg(last.overrun(landed))
   unused = max(held - used, 0)
   carryover_limit = percent_of(carryover_percent, held)
   carryover = min(unused, carryover_limit)

@@ -40,6 +40,7 @@ test "unused allowance repays an old overrun before any is carried over" {
 
 test "an amount that's too large to hold is refused" {
   expect outcome(allocation: 0, landed: 1, base: 0, owed: Int.max_value()) is none
+  expect outcome(allocation: 10, landed: 1, base: 0, owed: Int.max_value()) is none
   expect outcome(allocation: 10, landed: 0, base: Int.max_value()) is none
 }
 
