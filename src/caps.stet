@@ -27,7 +27,7 @@ pub fn Stake.is_over_cap(self, round: Round) -> Bool {
   i128(round.kg) * @shares.units > i128(@cap) * round.shares.units
 }
 
-fn Stake.held_kg(self, round: Round) -> Kg {
+fn Stake.capped_kg(self, round: Round) -> Kg {
   if @is_over_cap(round) { @cap } else { 0 }
 }
 
@@ -35,7 +35,7 @@ fn Stake.open_shares(self, round: Round) -> Shares {
   if @is_over_cap(round) { 0 } else { @shares }
 }
 
-spec fn held_total(stakes: [Stake], round: Round) -> Int {
+spec fn capped_total(stakes: [Stake], round: Round) -> Int {
   stakes.sum(stake => if exceeds_cap(stake, round) { stake.cap } else { 0 })
 }
 
@@ -45,7 +45,7 @@ spec fn open_total(stakes: [Stake], round: Round) -> Int {
 
 // `next` offers what's left once the groups that are over in `round` are held at their caps.
 spec fn follows(next: Round, round: Round, pool: Int, stakes: [Stake]) -> Bool {
-  next.kg == pool - held_total(stakes, round) and next.shares.units == open_total(stakes, round)
+  next.kg == pool - capped_total(stakes, round) and next.shares.units == open_total(stakes, round)
 }
 
 // The first round offers the whole pool to all of the shares. Each later one follows from the one
@@ -103,11 +103,11 @@ fn redistribute(pool: Kg, stakes: [Stake]) -> List<Round> {
     decreases round.shares.units
 
     proof holding_more_frees_fish(stakes, previous, round)
-    prove held_total(stakes, round) <= pool
+    prove capped_total(stakes, round) <= pool
     prove open_total(stakes, round) <= round.shares.units
     proof methods_give_totals(stakes, round)
     next = Round {
-      kg: pool - stakes.sum(stake => stake.held_kg(round)),
+      kg: pool - stakes.sum(stake => stake.capped_kg(round)),
       shares: stakes.sum(stake => stake.open_shares(round)),
     }
 
@@ -182,9 +182,9 @@ pub fn share_out(pool: Kg, stakes: [Stake]) -> Sharing {
       kg[done] <= stakes[done].cap and is_fair(kg[done], stakes[done], last)
     }
 
-    invariant kg.sum() == held_total(stakes[..i], last) + parts[..i].sum()
+    invariant kg.sum() == capped_total(stakes[..i], last) + parts[..i].sum()
 
-    kg.push(stake.held_kg(last) + parts[i])
+    kg.push(stake.capped_kg(last) + parts[i])
   }
 
   prove every i, stake in stakes { loses_only_to_own_cap(kg[i], stake, rounds[0]) } by {
@@ -200,7 +200,7 @@ proof fn holding_more_frees_fish(stakes: [Stake], earlier: Round, later: Round) 
     if exceeds_cap(stake, earlier) { exceeds_cap(stake, later) }
   }
 
-  spec kg = held_total(stakes, later) - held_total(stakes, earlier)
+  spec kg = capped_total(stakes, later) - capped_total(stakes, earlier)
   spec shares = open_total(stakes, earlier) - open_total(stakes, later)
   claim shares == 0 and kg == 0 or shares > 0 and kg * later.shares.units < later.kg * shares
 
@@ -225,6 +225,6 @@ proof fn fair_share_is_no_loss(kg: Kg, stake: Stake, first: Round, last: Round) 
 }
 
 proof fn methods_give_totals(stakes: [Stake], round: Round) {
-  claim stakes.sum(stake => stake.held_kg(round)) == held_total(stakes, round)
+  claim stakes.sum(stake => stake.capped_kg(round)) == capped_total(stakes, round)
   claim stakes.sum(stake => stake.open_shares(round).units) == open_total(stakes, round)
 }
