@@ -83,7 +83,7 @@ fn main() -> u8 {
     return match failure {
       sheet.Problem(problem) => report_error(1, problem.text())
       season.TooLarge(amount) => report_error(1, amount.text())
-      season.BrokenLimit(broken) => report_error(1, "transfers.csv: {broken.text()}")
+      season.RefusedTransfers(broken) => report_error(1, "transfers.csv: {broken.text()}")
       season.CannotClose(refused) => report_error(1, "holders.csv: {refused.text()}")
       UnknownHolder(unknown) => report_error(2, "holder \"{unknown.name}\" isn't in holders.csv")
       io.Error(error) => report_error(2, error.unquoted())

@@ -5,8 +5,8 @@ import ./landings { Conversion, Landed }
 import ./names { name_key }
 import ./rounding { divide, is_rounded_share }
 import ./settlement {
-  Excess, LastSeason, Settlement, balance, debt_taken, has_right_working, held_kg, is_within_limits,
-  limits_carryover, repays_overrun,
+  BrokenLimit, LastSeason, Settlement, balance, debt_taken, has_right_working, held_kg,
+  is_within_limits, limits_carryover, repays_overrun,
 }
 import ./units { Kg, Percent, Shares, is_percent_of, percent_of, whole_percent }
 
@@ -47,11 +47,11 @@ TooLarge is Shown {
   }
 }
 
-pub data BrokenLimit { holder: Text, excess: Excess }
+pub data RefusedTransfers { holder: Text, limit: BrokenLimit }
 
-BrokenLimit is Shown {
+RefusedTransfers is Shown {
   fn text(self) -> Text {
-    "holder \"{@holder}\" " + match @excess {
+    "holder \"{@holder}\" " + match @limit {
       :leased_out(kg) => "leases out {kg} kg more than their allocation and their leases in"
       :debt_out(kg) => "hands over {kg} kg more debt than their overrun and the debt they take over"
       :debt_in_without_shares(kg) =>
@@ -237,7 +237,7 @@ fn Fishery.has_too_many_shares(self) -> Bool {
 }
 
 // Returns the limit that's broken by the first holder in order of name, whatever their group.
-fn Fishery.broken_limit(self) -> BrokenLimit? {
+fn Fishery.broken_limit(self) -> RefusedTransfers? {
   claim if @groups.all(group => group.holders.all(holder => is_in_range(holder, @terms))) {
     succeeds
   }
@@ -246,15 +246,15 @@ fn Fishery.broken_limit(self) -> BrokenLimit? {
     (result is none) == @groups.all(group => group.holders.all(holder => keeps_limits(holder)))
   }
 
-  var broken = List<BrokenLimit>()
+  var broken = List<RefusedTransfers>()
   for g, group in @groups {
     invariant broken.is_empty()
       == @groups[..g].all(done => done.holders.all(holder => keeps_limits(holder)))
 
     for holder in group.holders {
       landed = landings.convert(holder.landed) else fail TooLarge.holder(holder.name)
-      if holder.last.excess(landed.kg, holder.shares) is some(excess) {
-        broken.push(BrokenLimit { holder: holder.name, excess })
+      if holder.last.broken_limit(landed.kg, holder.shares) is some(limit) {
+        broken.push(RefusedTransfers { holder: holder.name, limit })
       }
     }
   }

@@ -74,7 +74,7 @@ pub fn LastSeason.overrun(self, landed: Kg) -> i128 {
 }
 
 // A limit on a holder's transfers that they broke, and by how many kilograms.
-pub type Excess = leased_out(i128) | debt_out(i128) | debt_in_without_shares(i128)
+pub type BrokenLimit = leased_out(i128) | debt_out(i128) | debt_in_without_shares(i128)
 
 spec fn overrun_with_leases_alone(last: LastSeason, landed: Int) -> Int {
   max(landed + last.owed - held_kg(last), 0)
@@ -87,10 +87,10 @@ pub spec fn is_within_limits(last: LastSeason, landed: Int, shares: Shares) -> B
 }
 
 // Returns the first limit that the holder's transfers break. `shares` is what they have now.
-pub fn LastSeason.excess(self, landed: Kg, shares: Shares) -> Excess? {
+pub fn LastSeason.broken_limit(self, landed: Kg, shares: Shares) -> BrokenLimit? {
   claim (result is none) == is_within_limits(self, landed, shares)
-  claim if result is some(excess) {
-    match excess {
+  claim if result is some(broken) {
+    match broken {
       :leased_out(kg) => kg > 0 and kg == -held_kg(self)
       :debt_out(kg) => kg > 0 and kg == -debt_taken(self) - overrun_with_leases_alone(self, landed)
       :debt_in_without_shares(kg) => kg > 0 and kg == debt_taken(self) and shares == 0
@@ -114,7 +114,7 @@ pub fn LastSeason.excess(self, landed: Kg, shares: Shares) -> Excess? {
 }
 
 // `landed` is in kilograms of whole fish. Returns none if an amount is too large to hold, or if the
-// holder passed on more quota or debt than there was, which `excess` rules out.
+// holder passed on more quota or debt than there was, which `broken_limit` rules out.
 pub fn settle(last: LastSeason, landed: Kg, carryover_percent: Percent, base: Kg) -> Settlement? {
   claim if 0 <= landed + last.owed + debt_taken(last) <= Int.max_value()
       and 0 <= held_kg(last) <= Int.max_value() - base {

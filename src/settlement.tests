@@ -78,32 +78,32 @@ test "vast transfers that cancel out are settled, and others that are too large 
 }
 
 // The holder was allocated 1,000 kg, and owed 30.
-fn excess(transfers: Totals, landed: Kg = 0, shares: Shares = 1) -> Excess? {
-  LastSeason { allocation: 1000, owed: 30, transfers }.excess(landed, shares)
+fn broken_limit(transfers: Totals, landed: Kg = 0, shares: Shares = 1) -> BrokenLimit? {
+  LastSeason { allocation: 1000, owed: 30, transfers }.broken_limit(landed, shares)
 }
 
 test "a holder can lease out their allocation and what they leased in, and no more" {
-  expect excess(Totals { leased_in: 5, leased_out: 1005 }, landed: each(0, 2000)) is none
-  expect excess(Totals { leased_in: 5, leased_out: 1006 }) == :leased_out(1)
+  expect broken_limit(Totals { leased_in: 5, leased_out: 1005 }, landed: each(0, 2000)) is none
+  expect broken_limit(Totals { leased_in: 5, leased_out: 1006 }) == :leased_out(1)
 }
 
 test "a holder can hand over their overrun after leases, and what they took over, and no more" {
   transfers = Totals { leased_in: 100, leased_out: 10, debt_in: 7, debt_out: 147 }
-  expect excess(transfers, landed: 1200) is none
-  expect excess(transfers, landed: 1199) == :debt_out(1)
+  expect broken_limit(transfers, landed: 1200) is none
+  expect broken_limit(transfers, landed: 1199) == :debt_out(1)
 }
 
 test "unused kilograms don't stop a debt from being passed on, and old debt that they cover can't be" {
-  expect excess(Totals { debt_in: 7, debt_out: 7 }) is none
-  expect excess(Totals { debt_in: 7, debt_out: 9 }) == :debt_out(2)
+  expect broken_limit(Totals { debt_in: 7, debt_out: 7 }) is none
+  expect broken_limit(Totals { debt_in: 7, debt_out: 9 }) == :debt_out(2)
 }
 
 test "a holder with 0 shares can pass debt on, but can't keep any, even with kilograms to spare" {
-  expect excess(Totals { debt_in: 7, debt_out: 7 }, shares: 0) is none
-  expect excess(Totals { debt_in: 7, debt_out: 6 }, shares: 0) == :debt_in_without_shares(1)
-  expect excess(Totals { debt_in: 7, debt_out: 6 }, shares: 0.00000001) is none
+  expect broken_limit(Totals { debt_in: 7, debt_out: 7 }, shares: 0) is none
+  expect broken_limit(Totals { debt_in: 7, debt_out: 6 }, shares: 0) == :debt_in_without_shares(1)
+  expect broken_limit(Totals { debt_in: 7, debt_out: 6 }, shares: 0.00000001) is none
 }
 
 test "a holder who breaks two limits is told of the leases first" {
-  expect excess(Totals { leased_out: 1003, debt_in: 9 }, shares: 0) == :leased_out(3)
+  expect broken_limit(Totals { leased_out: 1003, debt_in: 9 }, shares: 0) == :leased_out(3)
 }
