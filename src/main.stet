@@ -5,6 +5,7 @@ import system
 import ./balances
 import ./names { name_key }
 import ./records { Records }
+import ./refusals
 import ./season
 import ./settlement_sheet { settlement_sheet }
 import ./sheet { Sheet }
@@ -82,9 +83,8 @@ fn main() -> u8 {
   text = report(command) catch failure {
     return match failure {
       sheet.Problem(problem) => report_error(1, problem.text())
-      season.TooLarge(amount) => report_error(1, amount.text())
-      season.RefusedTransfers(broken) => report_error(1, "transfers.csv: {broken.text()}")
-      season.CannotClose(refused) => report_error(1, "holders.csv: {refused.text()}")
+      refusals.TooLarge(amount) => report_error(1, amount.text())
+      refusals.Refusal(refusal) => report_error(1, "{refusal.file()}: {refusal.text()}")
       UnknownHolder(unknown) => report_error(2, "holder \"{unknown.name}\" isn't in holders.csv")
       io.Error(error) => report_error(2, error.unquoted())
     }

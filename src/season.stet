@@ -3,10 +3,11 @@
 import ./caps { Round, Stake, are_rounds_of, exceeds_cap, is_fair, loses_only_to_own_cap }
 import ./landings { Conversion, Landed }
 import ./names { name_key }
+import ./refusals { Obstacle, Reason, Refusal, TooLarge }
 import ./rounding { divide, is_rounded_share }
 import ./settlement {
-  BrokenLimit, LastSeason, Settlement, balance, debt_taken, has_right_working, held_kg,
-  is_within_limits, limits_carryover, repays_overrun,
+  LastSeason, Settlement, balance, debt_taken, has_right_working, held_kg, is_within_limits,
+  limits_carryover, repays_overrun,
 }
 import ./units { Kg, Percent, Shares, is_percent_of, percent_of, whole_percent }
 
@@ -35,44 +36,6 @@ pub data GroupAllocation { stake: Stake, base: Kg, holders: List<Allocation> }
 
 // `groups` is in the order of the Fishery's. `reserve` includes whatever no group could take.
 pub data Opening { reserve: Kg, rounds: List<Round>, groups: List<GroupAllocation> }
-
-pub type TooLarge = shares | holder(Text)
-
-TooLarge is Shown {
-  fn text(self) -> Text {
-    match self {
-      :shares => "the shares are too large to add up"
-      :holder(name) => "the kilograms of holder \"{name}\" are too large to add up"
-    }
-  }
-}
-
-pub data RefusedTransfers { holder: Text, limit: BrokenLimit }
-
-RefusedTransfers is Shown {
-  fn text(self) -> Text {
-    "holder \"{@holder}\" " + match @limit {
-      :leased_out(kg) => "leases out {kg} kg more than their allocation and their leases in"
-      :debt_out(kg) => "hands over {kg} kg more debt than their overrun and the debt they take over"
-      :debt_in_without_shares(kg) =>
-        "has 0 shares, but takes over {kg} kg more debt than they hand over"
-    }
-  }
-}
-
-// Why an account that's marked can't be closed.
-pub type Obstacle = shares | overrun(i128)
-
-pub data CannotClose { holder: Text, obstacle: Obstacle }
-
-CannotClose is Shown {
-  fn text(self) -> Text {
-    "holder \"{@holder}\" can't be closed, since " + match @obstacle {
-      :shares => "they still have shares"
-      :overrun(kg) => "they still owe an overrun of {kg} kg"
-    }
-  }
-}
 
 spec fn shares_of(group: Group) -> Int { group.holders.sum(holder => holder.shares.units) }
 
@@ -143,6 +106,10 @@ spec fn can_be_settled(holder: Holder, terms: Terms) -> Bool {
 spec fn is_open_or_can_close(holder: Holder) -> Bool {
   not holder.is_closed
     or (holder.shares == 0 and balance(holder.last, landings.nearest_kg(holder.landed)) >= 0)
+}
+
+spec fn is_acceptable(holder: Holder) -> Bool {
+  keeps_limits(holder) and is_open_or_can_close(holder)
 }
 
 spec fn is_empty_account(allocation: Allocation) -> Bool {
@@ -236,66 +203,49 @@ fn Fishery.has_too_many_shares(self) -> Bool {
   false
 }
 
-// Returns the limit that's broken by the first holder in order of name, whatever their group.
-fn Fishery.broken_limit(self) -> RefusedTransfers? {
-  claim if @groups.all(group => group.holders.all(holder => is_in_range(holder, @terms))) {
-    succeeds
-  }
-
-  claim if succeeds {
-    (result is none) == @groups.all(group => group.holders.all(holder => keeps_limits(holder)))
-  }
-
-  var broken = List<RefusedTransfers>()
-  for g, group in @groups {
-    invariant broken.is_empty()
-      == @groups[..g].all(done => done.holders.all(holder => keeps_limits(holder)))
-
-    for holder in group.holders {
-      landed = landings.convert(holder.landed) else fail TooLarge.holder(holder.name)
-      if holder.last.broken_limit(landed.kg, holder.shares) is some(limit) {
-        broken.push(RefusedTransfers { holder: holder.name, limit })
-      }
-    }
-  }
-
-  broken.min_by(each => name_key(each.holder))
-}
-
 // A closed account has no row in the balances, so an overrun that it still owed would be written
 // off.
-fn Holder.obstacle_to_closing(self) -> Obstacle? {
+fn Holder.obstacle_to_closing(self, landed: Kg) -> Obstacle? {
   if @shares > 0 { return :shares }
 
-  landed = landings.convert(@landed) else fail TooLarge.holder(@name)
-  overrun = @last.overrun(landed.kg)
+  overrun = @last.overrun(landed)
   if overrun > 0 { :overrun(overrun) } else { none }
 }
 
-// Returns the first marked account in order of name that can't be closed, whatever its group.
-fn Fishery.refused_closure(self) -> CannotClose? {
+fn Holder.reason_to_refuse(self, landed: Kg) -> Reason? {
+  if @last.broken_limit(landed, @shares) is some(limit) { return :broken_limit(limit) }
+  if @is_closed and @obstacle_to_closing(landed) is some(obstacle) {
+    return :cannot_close(obstacle)
+  }
+
+  none
+}
+
+// Any broken limit comes before an account that can't be closed. Then the first holder in order of
+// name is chosen, whatever their group.
+fn Fishery.first_refusal(self) -> Refusal? {
   claim if @groups.all(group => group.holders.all(holder => is_in_range(holder, @terms))) {
     succeeds
   }
 
   claim if succeeds {
-    (result is none)
-      == @groups.all(group => group.holders.all(holder => is_open_or_can_close(holder)))
+    (result is none) == @groups.all(group => group.holders.all(holder => is_acceptable(holder)))
   }
 
-  var refused = List<CannotClose>()
+  var refused = List<Refusal>()
   for g, group in @groups {
     invariant refused.is_empty()
-      == @groups[..g].all(done => done.holders.all(holder => is_open_or_can_close(holder)))
+      == @groups[..g].all(done => done.holders.all(holder => is_acceptable(holder)))
 
     for holder in group.holders {
-      if holder.is_closed and holder.obstacle_to_closing() is some(obstacle) {
-        refused.push(CannotClose { holder: holder.name, obstacle })
+      landed = landings.convert(holder.landed) else fail TooLarge.holder(holder.name)
+      if holder.reason_to_refuse(landed.kg) is some(reason) {
+        refused.push(Refusal { holder: holder.name, reason })
       }
     }
   }
 
-  refused.min_by(each => name_key(each.holder))
+  refused.min_by(each => (each.reason is :cannot_close(_), name_key(each.holder)))
 }
 
 pub fn Fishery.open(self) -> Opening {
@@ -414,8 +364,7 @@ pub fn Fishery.open(self) -> Opening {
   }
 
   if @has_too_many_shares() { fail TooLarge.shares }
-  if @broken_limit() is some(broken) { fail broken }
-  if @refused_closure() is some(refused) { fail refused }
+  if @first_refusal() is some(refusal) { fail refusal }
 
   stakes = @groups.map(group => group.stake(@terms))
   sharing = caps.share_out(@terms.allowable_catch - @terms.reserve, stakes)
