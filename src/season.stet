@@ -41,11 +41,20 @@ spec fn shares_of(group: Group) -> Int { group.holders.sum(holder => holder.shar
 
 spec fn base_of(group: GroupAllocation) -> Int { group.holders.sum(holder => holder.base) }
 
+spec fn is_converted(landed: Conversion, holder: Holder) -> Bool {
+  landed.exact.units == landings.exact_units(holder.landed)
+    and landings.is_nearest_kg(landed.kg, holder.landed)
+}
+
+spec fn are_converted(landed: [Conversion], group: Group) -> Bool {
+  landed.size == group.holders.size
+    and every h, holder in group.holders { is_converted(landed[h], holder) }
+}
+
 spec fn is_settled(allocation: Allocation, holder: Holder, terms: Terms) -> Bool {
   left = balance(holder.last, allocation.landed.kg)
   limit: Percent = if holder.is_closed { 0 } else { terms.carryover_percent }
-  allocation.landed.exact.units == landings.exact_units(holder.landed)
-    and landings.is_nearest_kg(allocation.landed.kg, holder.landed)
+  is_converted(allocation.landed, holder)
     and has_right_working(allocation.settlement, left, held_kg(holder.last), limit)
     and repays_overrun(allocation.settlement, left, allocation.base)
     and limits_carryover(allocation.settlement.carryover, left, held_kg(holder.last), limit)
@@ -156,18 +165,25 @@ fn Group.stake(self, terms: Terms) -> Stake {
   }
 }
 
-fn Holder.allocate(self, base: Kg, terms: Terms) -> Allocation {
+fn Holder.allocate(self, landed: Conversion, base: Kg, terms: Terms) -> Allocation {
+  proved require is_converted(landed, self)
   claim if base <= terms.allowable_catch and can_be_settled(self, terms) { succeeds }
   claim if succeeds { result.base == base and is_settled(result, self, terms) }
 
-  landed = landings.convert(@landed) else fail TooLarge.holder(@name)
   carryover_percent: Percent = if @is_closed { 0 } else { terms.carryover_percent }
   settled =
     settlement.settle(@last, landed.kg, carryover_percent, base) else fail TooLarge.holder(@name)
   Allocation { base, landed, settlement: settled }
 }
 
-fn Group.allocate(self, stake: Stake, base: Kg, terms: Terms) -> GroupAllocation {
+fn Group.allocate(
+  self,
+  landed: [Conversion],
+  stake: Stake,
+  base: Kg,
+  terms: Terms,
+) -> GroupAllocation {
+  proved require are_converted(landed, self)
   proved require base == 0 or shares_of(self) > 0
   claim if base <= terms.allowable_catch and @holders.all(holder => can_be_settled(holder, terms)) {
     succeeds
@@ -184,7 +200,7 @@ fn Group.allocate(self, stake: Stake, base: Kg, terms: Terms) -> GroupAllocation
 
   parts = divide(base, @holders.map(holder => holder.shares))
   var holders = List<Allocation>()
-  for i, holder in @holders { holders.push(holder.allocate(parts[i], terms)) }
+  for i, holder in @holders { holders.push(holder.allocate(landed[i], parts[i], terms)) }
 
   GroupAllocation { stake, base, holders }
 }
@@ -201,6 +217,21 @@ fn Fishery.has_too_many_shares(self) -> Bool {
   }
 
   false
+}
+
+// Returns the holders' landings as whole fish, in a list for each group.
+fn Fishery.convert_landings(self) -> List<List<Conversion>> {
+  claim if @groups.all(group => group.holders.all(holder => is_in_range(holder, @terms))) {
+    succeeds
+  }
+
+  claim if succeeds {
+    result.size == @groups.size and every g, group in @groups { are_converted(result[g], group) }
+  }
+
+  @groups.map(group => group.holders.map(holder => {
+    landings.convert(holder.landed) else fail TooLarge.holder(holder.name)
+  }))
 }
 
 // A closed account has no row in the balances, so an overrun that it still owed would be written
@@ -223,23 +254,18 @@ fn Holder.reason_to_refuse(self, landed: Kg) -> Reason? {
 
 // Any broken limit comes before an account that can't be closed. Then the first holder in order of
 // name is chosen, whatever their group.
-fn Fishery.first_refusal(self) -> Refusal? {
-  claim if @groups.all(group => group.holders.all(holder => is_in_range(holder, @terms))) {
-    succeeds
-  }
-
-  claim if succeeds {
-    (result is none) == @groups.all(group => group.holders.all(holder => is_acceptable(holder)))
-  }
+fn Fishery.first_refusal(self, landed: [List<Conversion>]) -> Refusal? {
+  proved require landed.size == @groups.size
+    and every g, group in @groups { are_converted(landed[g], group) }
+  claim (result is none) == @groups.all(group => group.holders.all(holder => is_acceptable(holder)))
 
   var refused = List<Refusal>()
   for g, group in @groups {
     invariant refused.is_empty()
       == @groups[..g].all(done => done.holders.all(holder => is_acceptable(holder)))
 
-    for holder in group.holders {
-      landed = landings.convert(holder.landed) else fail TooLarge.holder(holder.name)
-      if holder.reason_to_refuse(landed.kg) is some(reason) {
+    for h, holder in group.holders {
+      if holder.reason_to_refuse(landed[g][h].kg) is some(reason) {
         refused.push(Refusal { holder: holder.name, reason })
       }
     }
@@ -364,15 +390,24 @@ pub fn Fishery.open(self) -> Opening {
   }
 
   if @has_too_many_shares() { fail TooLarge.shares }
-  if @first_refusal() is some(refusal) { fail refusal }
+
+  landed = @convert_landings()
+  if @first_refusal(landed) is some(refusal) { fail refusal }
 
   stakes = @groups.map(group => group.stake(@terms))
   sharing = caps.share_out(@terms.allowable_catch - @terms.reserve, stakes)
   var groups = List<GroupAllocation>()
   for i, group in @groups {
-    groups.push(group.allocate(stakes[i], sharing.kg[i], @terms))
+    invariant groups.size == i and every done in 0..i {
+      groups[done].stake == stakes[done] and groups[done].base == sharing.kg[done]
+    }
+
+    groups.push(group.allocate(landed[i], stakes[i], sharing.kg[i], @terms))
   }
 
+  // The claim that the bases come from `share_out` is slow to prove without these.
+  prove groups.map(group => group.stake) == stakes
+  prove groups.map(group => group.base) == sharing.kg
   proof groups_add_up(groups, @groups, @terms)
   Opening { reserve: @terms.reserve + sharing.unplaced, rounds: sharing.rounds, groups }
 }
