@@ -1,6 +1,7 @@
 // Goes through a statement as an auditor would. Each step has to be there, in order. Each figure in
 // a sum has to be one from the files, or the answer to an earlier step, and each sum is redone from
 // what's printed. The model says which steps apply, and which way each rounding goes.
+import ./entries { list_entries }
 import ./model { Account, GroupOutcome, Outcome, SmallFishery, modeled }
 import ./samples { Sample, decimal }
 import ./statement
@@ -244,7 +245,7 @@ fn audit_season(sample: Sample) {
   fishery = sample.fishery()
   opening = fishery.open()
   statements =
-    fishery.entries(opening).map(entry => statement.statement(entry, fishery.terms, opening))
+    list_entries(fishery, opening).map(entry => statement.statement(entry, fishery.terms, opening))
   audit_all(statements, sample)
 }
 

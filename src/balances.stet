@@ -1,11 +1,12 @@
 // The sheet that records a season's allocations, and becomes the next season's last_season.csv.
 import csv
+import ./entries { list_entries }
 import ./season { Fishery, Opening }
 
 // Every row has the sheet's totals, so that whichever rows survive show that others were lost.
 // A closed account has nothing and owes nothing, and gets no row.
 pub fn balances(fishery: Fishery, opening: Opening) -> Text {
-  var entries = fishery.entries(opening)
+  var entries = list_entries(fishery, opening)
   entries.retain(entry => not entry.holder.is_closed)
   total_allocation = entries.sum(entry => i128(entry.allocation.settlement.final))
   total_owed = entries.sum(entry => i128(entry.allocation.settlement.carried_forward))

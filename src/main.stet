@@ -3,6 +3,7 @@ import cli
 import io
 import system
 import ./balances
+import ./entries { list_entries }
 import ./names { name_key }
 import ./records { Records }
 import ./refusals
@@ -53,7 +54,7 @@ fn read_fishery(folder: Path) -> season.Fishery {
 
 // A form feed separates the statements, so that each is printed on its own page.
 fn statements(fishery: season.Fishery, opening: season.Opening, holder: Text?) -> Text {
-  var entries = fishery.entries(opening)
+  var entries = list_entries(fishery, opening)
   if holder is some(name) {
     entries.retain(entry => name_key(entry.holder.name) == name_key(name))
     if entries.is_empty() { fail UnknownHolder { name } }

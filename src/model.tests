@@ -1,6 +1,7 @@
 // Compares whole seasons with a slow model, which follows the spec's words: it takes the excess off
 // the groups that are over and hands it on, in exact fractions.
 import ./balances
+import ./entries { list_entries }
 import ./samples { Form, Group, Holder, Landing, Sample }
 import ./season { Fishery }
 import ./settlement_sheet { settlement_sheet }
@@ -324,5 +325,7 @@ fn expect_no_panic(fishery: Fishery) {
   _ = summary.summary(fishery, opening)
   _ = balances.balances(fishery, opening)
   _ = settlement_sheet(fishery, opening)
-  for entry in fishery.entries(opening) { _ = statement.statement(entry, fishery.terms, opening) }
+  for entry in list_entries(fishery, opening) {
+    _ = statement.statement(entry, fishery.terms, opening)
+  }
 }

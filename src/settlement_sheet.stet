@@ -1,5 +1,6 @@
 // Last season's account for each holder, which staff check against their register.
 import csv
+import ./entries { list_entries }
 import ./season { Fishery, Opening }
 
 pub fn settlement_sheet(fishery: Fishery, opening: Opening) -> Text {
@@ -8,7 +9,7 @@ pub fn settlement_sheet(fishery: Fishery, opening: Opening) -> Text {
     "season", "holder", "allocation_kg", "leased_in_kg", "leased_out_kg", "landed_kg", "owed_kg",
     "debt_in_kg", "debt_out_kg", "overrun_kg", "unused_kg", "carryover_kg",
   ])
-  for entry in fishery.entries(opening) {
+  for entry in list_entries(fishery, opening) {
     last = entry.holder.last
     settled = entry.allocation.settlement
     sheet.write_row([

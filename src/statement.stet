@@ -1,6 +1,7 @@
 // A holder's statement, which has all the figures that they need to redo the sums.
+import ./entries { Entry }
 import ./landings
-import ./season { Entry, Opening, Terms }
+import ./season { Opening, Terms }
 import ./transfers { Totals }
 import ./units { Kg, Percent, Shares, whole_percent }
 

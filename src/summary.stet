@@ -1,5 +1,6 @@
 // The office's overview of a season.
 import unicode
+import ./entries { list_entries }
 import ./season { Fishery, Opening }
 
 fn cells(amounts: [i128]) -> List<Text> { amounts.map(kg => kg.text().with_commas()) }
@@ -42,7 +43,7 @@ fn holder_table(fishery: Fishery, opening: Opening) -> Text {
     ["Holder", "Group", "Base", "Carryover", "Deducted", "Final", "Still owed"],
   ]
   var totals = [i128(0); 5]
-  for entry in fishery.entries(opening) {
+  for entry in list_entries(fishery, opening) {
     settled = entry.allocation.settlement
     amounts: [i128; 5] = [
       entry.allocation.base,
