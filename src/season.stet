@@ -1,5 +1,7 @@
 // Opens a season: sets the reserve aside, shares out the rest under the caps, and settles each
 // holder's last season against their share.
+part transfer_proofs
+
 import ./caps { Round, Stake, are_rounds_of, exceeds_cap, is_fair, loses_only_to_own_cap }
 import ./landings { Conversion, Landed }
 import ./names { name_key }
@@ -126,32 +128,6 @@ spec fn is_empty_account(allocation: Allocation) -> Bool {
     and allocation.settlement.carryover == 0
     and allocation.settlement.final == 0
     and allocation.settlement.carried_forward == 0
-}
-
-// What the holders leased in less what they leased out, and the same for debt. For a whole fishery
-// whose totals came from a Ledger, both add up to 0.
-spec fn net_leases(holders: [Holder]) -> Int {
-  holders.sum(holder => holder.last.transfers.leased_in - holder.last.transfers.leased_out)
-}
-
-spec fn net_debt(holders: [Holder]) -> Int {
-  holders.sum(holder => holder.last.transfers.debt_in - holder.last.transfers.debt_out)
-}
-
-spec fn last_allocations(holders: [Holder]) -> Int { holders.sum(holder => holder.last.allocation) }
-
-spec fn balances_without_transfers(holders: [Holder]) -> Int {
-  holders.sum(
-    holder => holder.last.allocation - holder.last.owed - landings.nearest_kg(holder.landed)
-  )
-}
-
-spec fn balances_of(allocations: [Allocation]) -> Int {
-  allocations.sum(each => each.settlement.unused - each.settlement.overrun)
-}
-
-spec fn carryover_of(allocations: [Allocation]) -> Int {
-  allocations.sum(each => each.settlement.carryover)
 }
 
 fn Group.stake(self, terms: Terms) -> Stake {
@@ -410,80 +386,4 @@ pub fn Fishery.open(self) -> Opening {
   prove groups.map(group => group.base) == sharing.kg
   proof groups_add_up(groups, @groups, @terms)
   Opening { reserve: @terms.reserve + sharing.unplaced, rounds: sharing.rounds, groups }
-}
-
-// No transfer changes a base allocation or the reserve, and nor does anything else from last
-// season.
-pub proof fn bases_ignore_transfers(a: Fishery, b: Fishery) {
-  require a.open() succeeds, b.open() succeeds
-  require a.terms == b.terms and a.groups.size == b.groups.size
-  require every i, group in a.groups {
-    group.cap_percent == b.groups[i].cap_percent
-      and group.holders.map(holder => holder.shares)
-        == b.groups[i].holders.map(holder => holder.shares)
-  }
-
-  claim a.open().reserve == b.open().reserve
-  claim every i in 0..a.groups.size {
-    a.open().groups[i].holders.map(each => each.base)
-      == b.open().groups[i].holders.map(each => each.base)
-  }
-
-  // Both seasons have the same stakes, so they make the same calls of `share_out` and `divide`.
-  prove every i, group in a.groups { shares_of(group) == shares_of(b.groups[i]) }
-  prove every i in 0..a.groups.size { a.open().groups[i].stake == b.open().groups[i].stake }
-  prove a.open().groups.map(group => group.stake) == b.open().groups.map(group => group.stake)
-}
-
-// Closing accounts changes no base allocation, no reserve, and no figure of any other holder's.
-pub proof fn closing_changes_nobody_else(a: Fishery, b: Fishery, g: Int, h: Int) {
-  require a.open() succeeds, b.open() succeeds
-  require a.terms == b.terms and a.groups.size == b.groups.size
-  require every i, group in a.groups {
-    group.cap_percent == b.groups[i].cap_percent
-      and group.holders.map(holder => holder.shares)
-        == b.groups[i].holders.map(holder => holder.shares)
-  }
-
-  require 0 <= g < a.groups.size and 0 <= h < a.groups[g].holders.size
-  claim a.open().reserve == b.open().reserve
-  claim a.open().groups[g].holders[h].base == b.open().groups[g].holders[h].base
-  claim if a.groups[g].holders[h] == b.groups[g].holders[h] {
-    a.open().groups[g].holders[h] == b.open().groups[g].holders[h]
-  }
-
-  bases_ignore_transfers(a, b)
-}
-
-proof fn holders_add_up(allocations: [Allocation], holders: [Holder], terms: Terms) {
-  require allocations.size == holders.size
-  require every i, holder in holders { is_settled(allocations[i], holder, terms) }
-  claim balances_of(allocations)
-    == balances_without_transfers(holders) + net_leases(holders) - net_debt(holders)
-  claim carryover_of(allocations) * whole_percent
-    <= (last_allocations(holders) + net_leases(holders)) * terms.carryover_percent.units
-
-  if holders.size > 0 {
-    holders_add_up(allocations[..holders.size - 1], holders[..holders.size - 1], terms)
-  }
-}
-
-proof fn groups_add_up(allocated: [GroupAllocation], groups: [Group], terms: Terms) {
-  require allocated.size == groups.size
-  require every i, group in groups { is_allocated(allocated[i], group, terms) }
-
-  spec leases = groups.sum(group => net_leases(group.holders))
-  claim allocated.sum(group => balances_of(group.holders))
-    == groups.sum(group => balances_without_transfers(group.holders))
-      + leases
-      - groups.sum(group => net_debt(group.holders))
-  claim allocated.sum(group => carryover_of(group.holders)) * whole_percent
-    <= (groups.sum(group => last_allocations(group.holders)) + leases)
-      * terms.carryover_percent.units
-
-  if groups.size > 0 {
-    last = groups.size - 1
-    groups_add_up(allocated[..last], groups[..last], terms)
-    holders_add_up(allocated[last].holders, groups[last].holders, terms)
-  }
 }
