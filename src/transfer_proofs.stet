@@ -1,17 +1,19 @@
 // Proves what transfers and closed accounts leave as it was. None of this runs.
 part of season
 
-// No transfer changes a base allocation or the reserve, and nor does anything else from last
-// season.
-pub proof fn bases_ignore_transfers(a: Fishery, b: Fishery) {
-  require a.open() succeeds, b.open() succeeds
-  require a.terms == b.terms and a.groups.size == b.groups.size
-  require every i, group in a.groups {
+// The two fisheries may differ in last season's figures, transfers, marks and names.
+spec fn have_same_terms_caps_and_shares(a: Fishery, b: Fishery) -> Bool {
+  a.terms == b.terms and a.groups.size == b.groups.size and every i, group in a.groups {
     group.cap_percent == b.groups[i].cap_percent
       and group.holders.map(holder => holder.shares)
         == b.groups[i].holders.map(holder => holder.shares)
   }
+}
 
+// No transfer or mark changes a base allocation or the reserve, and nor does anything else from
+// last season.
+pub proof fn bases_depend_only_on_terms_caps_and_shares(a: Fishery, b: Fishery) {
+  require a.open() succeeds, b.open() succeeds, have_same_terms_caps_and_shares(a, b)
   claim a.open().reserve == b.open().reserve
   claim every i in 0..a.groups.size {
     a.open().groups[i].holders.map(each => each.base)
@@ -26,14 +28,7 @@ pub proof fn bases_ignore_transfers(a: Fishery, b: Fishery) {
 
 // Closing accounts changes no base allocation, no reserve, and no figure of any other holder's.
 pub proof fn closing_changes_nobody_else(a: Fishery, b: Fishery, g: Int, h: Int) {
-  require a.open() succeeds, b.open() succeeds
-  require a.terms == b.terms and a.groups.size == b.groups.size
-  require every i, group in a.groups {
-    group.cap_percent == b.groups[i].cap_percent
-      and group.holders.map(holder => holder.shares)
-        == b.groups[i].holders.map(holder => holder.shares)
-  }
-
+  require a.open() succeeds, b.open() succeeds, have_same_terms_caps_and_shares(a, b)
   require 0 <= g < a.groups.size and 0 <= h < a.groups[g].holders.size
   claim a.open().reserve == b.open().reserve
   claim a.open().groups[g].holders[h].base == b.open().groups[g].holders[h].base
@@ -41,7 +36,7 @@ pub proof fn closing_changes_nobody_else(a: Fishery, b: Fishery, g: Int, h: Int)
     a.open().groups[g].holders[h] == b.open().groups[g].holders[h]
   }
 
-  bases_ignore_transfers(a, b)
+  bases_depend_only_on_terms_caps_and_shares(a, b)
 }
 
 // The rest is for the claims on `Fishery.open` about all holders together.
