@@ -43,6 +43,13 @@ spec fn shares_of(group: Group) -> Int { group.holders.sum(holder => holder.shar
 
 spec fn base_of(group: GroupAllocation) -> Int { group.holders.sum(holder => holder.base) }
 
+// The overrun is deducted as far as the base goes, and all of the rest is carried forward.
+spec fn carries_overrun_forward(allocation: Allocation, holder: Holder) -> Bool {
+  overrun = max(-balance(holder.last, landings.nearest_kg(holder.landed)), 0)
+  allocation.settlement.deducted == min(overrun, allocation.base)
+    and allocation.settlement.carried_forward == max(overrun - allocation.base, 0)
+}
+
 spec fn is_converted(landed: Conversion, holder: Holder) -> Bool {
   landed.exact.units == landings.exact_units(holder.landed)
     and landings.is_nearest_kg(landed.kg, holder.landed)
@@ -53,6 +60,7 @@ spec fn are_converted(landed: [Conversion], group: Group) -> Bool {
     and every h, holder in group.holders { is_converted(landed[h], holder) }
 }
 
+// The landings, the overrun or unused amount, the carryover and the final allocation are all right.
 spec fn is_settled(allocation: Allocation, holder: Holder, terms: Terms) -> Bool {
   left = balance(holder.last, allocation.landed.kg)
   limit: Percent = if holder.is_closed { 0 } else { terms.carryover_percent }
@@ -251,17 +259,9 @@ fn Fishery.first_refusal(self, landed: [List<Conversion>]) -> Refusal? {
 }
 
 pub fn Fishery.open(self) -> Opening {
-  claim terminates
-  claim never panics
   claim if succeeds { result.groups.size == @groups.size }
 
-  // A season is refused only for a broken limit, an account that can't be closed, or amounts that
-  // are too large to hold.
-  claim if @groups.sum(group => shares_of(group)) <= Int.max_value()
-      and @groups.all(group => group.holders.all(holder => can_be_settled(holder, @terms)))
-      and @groups.all(group => group.holders.all(holder => is_open_or_can_close(holder))) {
-    succeeds
-  }
+  // The next three claims are SPEC.md's rules.
 
   // Base allocations plus the reserve equal the allowable catch exactly.
   claim if succeeds {
@@ -273,6 +273,26 @@ pub fn Fishery.open(self) -> Opening {
     every i, group in @groups {
       base_of(result.groups[i]) * whole_percent <= @terms.allowable_catch * group.cap_percent.units
     }
+  }
+
+  // An overrun too large to deduct this season is carried forward in full.
+  claim if succeeds {
+    every g, group in @groups {
+      every h, holder in group.holders {
+        carries_overrun_forward(result.groups[g].holders[h], holder)
+      }
+    }
+  }
+
+  claim terminates
+  claim never panics
+
+  // A season is refused only for a broken limit, an account that can't be closed, or amounts that
+  // are too large to hold.
+  claim if @groups.sum(group => shares_of(group)) <= Int.max_value()
+      and @groups.all(group => group.holders.all(holder => can_be_settled(holder, @terms)))
+      and @groups.all(group => group.holders.all(holder => is_open_or_can_close(holder))) {
+    succeeds
   }
 
   // The reserve is never dipped into, and grows only if no group with shares has room for one more
@@ -295,7 +315,8 @@ pub fn Fishery.open(self) -> Opening {
     }
   }
 
-  // No group is worse off for another group's cap.
+  // A group gets its cap, or at least its share with no caps at all, rounded down. So another
+  // group's cap can cost it a spare kilogram, but no more.
   claim if succeeds {
     every group in result.groups {
       loses_only_to_own_cap(group.base, group.stake, result.rounds[0])
@@ -320,15 +341,18 @@ pub fn Fishery.open(self) -> Opening {
     }
   }
 
+  // Every holder gets their share of their group's kilograms. Their landings are converted, and
+  // their last season is settled, exactly.
   claim if succeeds {
     every i, group in @groups { is_allocated(result.groups[i], group, @terms) }
   }
 
-  // The bases and the reserve come from the terms, the caps and the shares alone.
+  // The groups' bases and the reserve come from the terms, the caps and the shares alone.
   claim if succeeds {
     is_shared_out(result, @terms, result.groups.map(group => group.stake))
   }
 
+  // A group's kilograms are divided by its holders' shares alone.
   claim if succeeds {
     every i, group in @groups { is_divided(result.groups[i], group) }
   }
@@ -353,6 +377,7 @@ pub fn Fishery.open(self) -> Opening {
   }
 
   // Transfers never make or lose a kilogram, and never raise the limit on all carryover together.
+  // These sums are defined in transfer_proofs.stet.
   spec are_transfers_paired = @groups.sum(group => net_leases(group.holders)) == 0
     and @groups.sum(group => net_debt(group.holders)) == 0
   claim if succeeds and are_transfers_paired {
