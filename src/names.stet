@@ -1,5 +1,22 @@
-// Decides when two spellings name the same holder, group or form.
+// The rules for names: which are refused, and when two spellings name the same holder, group or
+// form.
 import unicode
+
+// `key` is what the name is matched and put in order by.
+pub data Name { typed: Str, key: Text }
+
+pub type Flaw = blank | control_character | mixed_alphabets
+
+// Names are printed in statements, so one mustn't be able to forge a line there. A direction mark
+// counts as a control character.
+pub fn Name.read(typed: Str) -> Name {
+  key = name_key(typed)
+  if key.is_empty() { fail Flaw.blank }
+  if typed.chars.any(c => c.is_unsafe_to_print()) { fail Flaw.control_character }
+  if mixes_alphabets(typed) { fail Flaw.mixed_alphabets }
+
+  Name { typed, key }
+}
 
 const dot_above: Char = '\u{307}'
 
@@ -53,7 +70,7 @@ pub fn name_key(name: Str) -> Text {
 
 // Greek and Cyrillic have letters that look just like Latin ones, and a word seldom has both unless
 // one is standing in for the other.
-pub fn mixes_alphabets(name: Str) -> Bool {
+fn mixes_alphabets(name: Str) -> Bool {
   if name.is_ascii() { return false }
 
   var before: unicode.Script = :common

@@ -1,6 +1,6 @@
 // Checks the office's sheets against each other, and builds a Fishery from them.
 import ./landings { Factor, Landed, Weight }
-import ./names { name_key }
+import ./names { Name, name_key }
 import ./season { Fishery, Group, Holder, Terms }
 import ./settlement { LastSeason }
 import ./sheet { Row, Sheet }
@@ -22,22 +22,24 @@ pub data Records {
 data Form { name: Text, factor: Factor }
 data Account { holder: Holder, group_key: Text, has_last_season: Bool = false }
 
-fn new_key<V>(row: Row, column: Str, listed: Map<Text, V>) -> Text {
-  key = row.key(column)
-  if listed.has(key) {
-    fail row.problem("{column} \"{row.name(column)}\" is listed twice")
+fn new_name<V>(row: Row, column: Str, listed: Map<Text, V>) -> Name {
+  from row, column
+
+  name = row.name(column)
+  if listed.has(name.key) {
+    fail row.problem("{column} \"{name.typed}\" is listed twice")
   }
 
-  key
+  name
 }
 
 fn known_key<V>(row: Row, column: Str, listed: Map<Text, V>, list: Sheet) -> Text {
-  key = row.key(column)
-  if not listed.has(key) {
-    fail row.problem("{column} \"{row.name(column)}\" isn't in {list.file}")
+  name = row.name(column)
+  if not listed.has(name.key) {
+    fail row.problem("{column} \"{name.typed}\" isn't in {list.file}")
   }
 
-  key
+  name.key
 }
 
 fn read_year(row: Row) -> u16 {
@@ -84,9 +86,9 @@ fn Records.read_season(self) -> (Terms, Weight?) {
 fn Records.read_groups(self) -> Map<Text, Group> {
   var groups = Map<Text, Group>()
   @groups.each_row(["group", "cap_percent"], row => {
-    key = new_key(row, "group", groups)
-    groups[key] = Group {
-      name: row.name("group"),
+    name = new_name(row, "group", groups)
+    groups[name.key] = Group {
+      name: name.typed,
       cap_percent: row.percent("cap_percent"),
       holders: [],
     }
@@ -105,16 +107,16 @@ fn Records.read_holders(self, groups: Map<Text, Group>) -> Map<Text, Account> {
   has_marks = @holders.has_column("closed")
   var accounts = Map<Text, Account>()
   @holders.each_row(["holder", "group", "shares"], row => {
-    key = new_key(row, "holder", accounts)
+    name = new_name(row, "holder", accounts)
     holder = Holder {
-      name: row.name("holder"),
+      name: name.typed,
       shares: row.number("shares", "0 or more, with at most 8 decimal places", units.read_shares),
       last: LastSeason { allocation: 0, owed: 0 },
       landed: [],
       is_closed: has_marks and row.word("closed", "yes, no or blank", read_mark),
     }
 
-    accounts[key] = Account { holder, group_key: known_key(row, "group", groups, @groups) }
+    accounts[name.key] = Account { holder, group_key: known_key(row, "group", groups, @groups) }
   })
 
   if accounts.all((_, account) => account.holder.shares == 0) {
@@ -127,9 +129,9 @@ fn Records.read_holders(self, groups: Map<Text, Group>) -> Map<Text, Account> {
 fn Records.read_factors(self) -> Map<Text, Form> {
   var forms = Map<Text, Form>()
   @factors.each_row(["form", "factor"], row => {
-    key = new_key(row, "form", forms)
+    name = new_name(row, "form", forms)
     factor = row.number("factor", "1 or more, with at most 4 decimal places", landings.read_factor)
-    forms[key] = Form { name: row.name("form"), factor }
+    forms[name.key] = Form { name: name.typed, factor }
   })
 
   forms

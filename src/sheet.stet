@@ -1,7 +1,7 @@
 // Reads the CSV files that staff keep, and says where any mistake is.
 import csv
 import unicode
-import ./names { mixes_alphabets, name_key, visible }
+import ./names { Name, visible }
 import ./units { Kg, Percent }
 
 pub data Problem { file: Text, line: Int?, message: Text }
@@ -77,29 +77,15 @@ fn Row.cell(self, column: Str) -> Str {
   unicode.trim(@reader.get(column) else panic("the sheet has this column"))
 }
 
-// Checks a name, and returns the key that it's matched by. Names are printed in statements, so one
-// mustn't be able to forge a line there.
-pub fn Row.key(self, column: Str) -> Text {
-  name = @cell(column)
-  key = name_key(name)
-  if key.is_empty() { fail @problem("{column} is blank") }
-  if name.char_list().any(c => c.is_unsafe_to_print()) {
-    fail @problem("{column} has a line break or another control character")
+pub fn Row.name(self, column: Str) -> Name {
+  cell = @cell(column)
+  Name.read(cell) catch flaw {
+    fail @problem(match flaw {
+      :blank => "{column} is blank"
+      :control_character => "{column} has a line break or another control character"
+      :mixed_alphabets => "{column} \"{cell}\" has a Latin letter next to a Greek or Cyrillic one, so it could pass for another name"
+    })
   }
-
-  if mixes_alphabets(name) {
-    fail @problem(
-      "{column} \"{name}\" has a Latin letter next to a Greek or Cyrillic one, so it could pass for another name"
-    )
-  }
-
-  key
-}
-
-// Checks a name, and returns it as it was typed.
-pub fn Row.name(self, column: Str) -> Text {
-  _ = @key(column)
-  @cell(column)
 }
 
 // Reads a cell that holds one of a few words, in any case. `parse` gets it in lower case.

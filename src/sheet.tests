@@ -2,7 +2,7 @@
 fn read_weights(text: Str) -> Text {
   var rows = ""
   Sheet { file: "a.csv", text }.each_row(["name", "kg"], row => {
-    rows.add("{row.name("name")}={row.kg("kg")};")
+    rows.add("{row.name("name").typed}={row.kg("kg")};")
   }) catch problem {
     return problem.text()
   }
