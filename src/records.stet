@@ -18,9 +18,9 @@ pub data Records {
 }
 
 // The Maps here are all keyed by `name_key`, so "North" and "north" can't be two groups with a cap
-// each.
+// each. Nothing is removed from one, so an entry keeps its position.
 data Form { name: Text, factor: Factor }
-data Account { holder: Holder, group_key: Text, has_last_season: Bool = false }
+data Account { holder: Holder, group_position: Int, has_last_season: Bool = false }
 
 fn new_name<V>(row: Row, column: Str, listed: Map<Text, V>) -> Name {
   from row, column
@@ -33,13 +33,27 @@ fn new_name<V>(row: Row, column: Str, listed: Map<Text, V>) -> Name {
   name
 }
 
-fn known_key<V>(row: Row, column: Str, listed: Map<Text, V>, list: Sheet) -> Text {
+// Returns where the name in `column` is in `listed`, which was read from the sheet `list`.
+fn position_in<V>(row: Row, column: Str, listed: Map<Text, V>, list: Sheet) -> Int {
   name = row.name(column)
-  if not listed.has(name.key) {
-    fail row.problem("{column} \"{name.typed}\" isn't in {list.file}")
+  listed.position(name.key) else fail row.problem("{column} \"{name.typed}\" isn't in {list.file}")
+}
+
+// Returns the position of a holder who landed fish or made a transfer. If their row in
+// last_season.csv was only left out, all that they landed would be charged as an overrun.
+fn Records.position_of_active_holder(
+  self,
+  row: Row,
+  column: Str,
+  accounts: Map<Text, Account>,
+) -> Int {
+  position = position_in(row, column, accounts, @holders)
+  account = accounts.value_at(position)
+  if not account.has_last_season {
+    fail row.problem("{column} \"{account.holder.name}\" isn't in {@last_season.file}")
   }
 
-  name.key
+  position
 }
 
 fn read_year(row: Row) -> u16 {
@@ -116,7 +130,10 @@ fn Records.read_holders(self, groups: Map<Text, Group>) -> Map<Text, Account> {
       is_closed: has_marks and row.word("closed", "yes, no or blank", read_mark),
     }
 
-    accounts[name.key] = Account { holder, group_key: known_key(row, "group", groups, @groups) }
+    accounts[name.key] = Account {
+      holder,
+      group_position: position_in(row, "group", groups, @groups),
+    }
   })
 
   if accounts.all((_, account) => account.holder.shares == 0) {
@@ -141,8 +158,7 @@ fn Records.read_factors(self) -> Map<Text, Form> {
 fn Records.add_last_season(self, edit accounts: Map<Text, Account>, terms: Terms) {
   @last_season.each_row(["season", "holder", "allocation_kg", "owed_kg"], row => {
     check_season(row, terms)
-    key = known_key(row, "holder", accounts, @holders)
-    edit account = accounts.get(key) else panic("the key is known")
+    edit account = accounts.value_at(position_in(row, "holder", accounts, @holders))
     if account.has_last_season {
       fail row.problem("holder \"{account.holder.name}\" is listed twice")
     }
@@ -213,15 +229,8 @@ fn Records.add_landings(
 
   @landings.each_row(["season", "holder", "form", "weight_kg"], row => {
     check_season(row, terms)
-    key = known_key(row, "holder", accounts, @holders)
-    edit account = accounts.get(key) else panic("the key is known")
-
-    // If their row was only left out, all that they landed would be charged as an overrun.
-    if not account.has_last_season {
-      fail row.problem("holder \"{account.holder.name}\" isn't in {@last_season.file}")
-    }
-
-    form = forms.get(known_key(row, "form", forms, @factors)) else panic("the key is known")
+    edit account = accounts.value_at(@position_of_active_holder(row, "holder", accounts))
+    form = forms.value_at(position_in(row, "form", forms, @factors))
     weight = read_weight(row, "weight_kg")
     if edit account.holder.landed.first_where(each => each.form == form.name) is some(landed) {
       landed.weight = landed.weight.checked_add(weight)
@@ -253,17 +262,6 @@ fn Records.check_total_weight(self, accounts: Map<Text, Account>, total: Weight)
   }
 }
 
-// Returns the key of one of a transfer's two holders.
-fn Records.party(self, row: Row, column: Str, accounts: Map<Text, Account>) -> Text {
-  key = known_key(row, column, accounts, @holders)
-  account = accounts.get(key) else panic("the key is known")
-  if not account.has_last_season {
-    fail row.problem("{column} \"{account.holder.name}\" isn't in {@last_season.file}")
-  }
-
-  key
-}
-
 // The limits apply to each holder's totals, so they're left to `Fishery.open`.
 fn Records.read_transfers(self, accounts: Map<Text, Account>, terms: Terms) -> Ledger {
   var ledger = Ledger.new()
@@ -271,8 +269,8 @@ fn Records.read_transfers(self, accounts: Map<Text, Account>, terms: Terms) -> L
   sheet.each_row(["season", "kind", "from_holder", "to_holder", "amount_kg"], row => {
     check_season(row, terms)
     kind = row.word("kind", "lease or debt", Kind.from_name)
-    from = @party(row, "from_holder", accounts)
-    to = @party(row, "to_holder", accounts)
+    from = accounts.key_at(@position_of_active_holder(row, "from_holder", accounts))
+    to = accounts.key_at(@position_of_active_holder(row, "to_holder", accounts))
     if from == to {
       fail row.problem("from_holder and to_holder are the same holder")
     }
@@ -296,12 +294,15 @@ pub fn Records.fishery(self) -> Fishery {
   @add_landings(edit accounts, @read_factors(), terms, total_weight)
   ledger = @read_transfers(accounts, terms)
 
-  for key in accounts.keys().sorted() {
-    edit account = accounts.get(key) else panic("the key is known")
+  for key, edit account in accounts {
     account.holder.last.transfers = ledger.totals_of(key)
     account.holder.landed.sort_by(landed => name_key(landed.form))
-    edit group = groups.get(account.group_key) else panic("a holder's group is known")
-    group.holders.push(account.holder)
+  }
+
+  var listed = accounts.into_list()
+  listed.sort_by(((key, _)) => key[..])
+  for (_, account) in take listed {
+    groups.value_at(account.group_position).holders.push(account.holder)
   }
 
   Fishery { terms, groups: groups.values().sorted_by(group => name_key(group.name)) }
