@@ -172,8 +172,8 @@ fn Records.add_last_season(self, edit accounts: Map<Text, Account>, terms: Terms
   })
 
   check_all_listed(@last_season, accounts)
-  check_total(@last_season, "allocation_kg")
-  check_total(@last_season, "owed_kg")
+  check_balances_column(@last_season, "allocation_kg")
+  check_balances_column(@last_season, "owed_kg")
 }
 
 // It takes both totals to tell a newcomer from a holder whose row was lost. Without them, every
@@ -193,7 +193,7 @@ fn check_all_listed(balances: Sheet, accounts: Map<Text, Account>) {
 }
 
 // A total shows that a row was lost or changed. A sheet that was written by hand needn't have one.
-fn check_total(balances: Sheet, column: Str) {
+fn check_balances_column(balances: Sheet, column: Str) {
   total_column = "total_{column}"
   if not balances.has_column(total_column) { return }
 
@@ -227,37 +227,55 @@ fn Records.add_landings(
       == total.units
   }
 
+  @read_landings(edit accounts, forms, terms)
+  if total_weight is some(total) { @check_landed_weight(accounts, total) }
+  @check_has_landings(accounts)
+}
+
+fn Records.read_landings(
+  self,
+  edit accounts: Map<Text, Account>,
+  forms: Map<Text, Form>,
+  terms: Terms,
+) {
   @landings.each_row(["season", "holder", "form", "weight_kg"], row => {
     check_season(row, terms)
     edit account = accounts.value_at(@position_of_active_holder(row, "holder", accounts))
     form = forms.value_at(position_in(row, "form", forms, @factors))
-    weight = read_weight(row, "weight_kg")
-    if edit account.holder.landed.first_where(each => each.form == form.name) is some(landed) {
-      landed.weight = landed.weight.checked_add(weight)
-        else fail row.problem("the weights are too large to add up")
-    } else {
-      account.holder.landed.push(Landed { form: form.name, weight, factor: form.factor })
+    if not add_by_form(edit account.holder.landed, form, read_weight(row, "weight_kg")) {
+      fail row.problem("the weights are too large to add up")
     }
   })
+}
 
-  if total_weight is some(total) { @check_total_weight(accounts, total) }
-
-  // With no rows, nothing says which season the sheet is from.
-  if accounts.all((_, account) => account.holder.landed.is_empty())
-      and accounts.any((_, account) => account.holder.last.allocation > 0) {
-    fail @landings.problem(
-      "it has no rows, but {@last_season.file} has allocations. If nothing was landed, enter one landing of weight 0"
-    )
+// Keeps one total for each form. Returns false if that would be too large to hold.
+fn add_by_form(edit landed: List<Landed>, form: Form, weight: Weight) -> Bool {
+  if edit landed.first_where(each => each.form == form.name) is some(total) {
+    total.weight = total.weight.checked_add(weight) else return false
+  } else {
+    landed.push(Landed { form: form.name, weight, factor: form.factor })
   }
+
+  true
 }
 
 // The total comes from the office's register, so it shows that a landing was lost or added.
-fn Records.check_total_weight(self, accounts: Map<Text, Account>, total: Weight) {
+fn Records.check_landed_weight(self, accounts: Map<Text, Account>, total: Weight) {
   grams =
     accounts.values().sum(account => account.holder.landed.sum(each => i128(each.weight.units)))
   if grams != total.units {
     fail @landings.problem(
       "weight_kg adds up to {landings.grams_as_kg(grams)}, but total_weight_kg in {@season.file} is {landings.grams_as_kg(total.units)}"
+    )
+  }
+}
+
+// With no rows, nothing says which season the sheet is from.
+fn Records.check_has_landings(self, accounts: Map<Text, Account>) {
+  if accounts.all((_, account) => account.holder.landed.is_empty())
+      and accounts.any((_, account) => account.holder.last.allocation > 0) {
+    fail @landings.problem(
+      "it has no rows, but {@last_season.file} has allocations. If nothing was landed, enter one landing of weight 0"
     )
   }
 }
