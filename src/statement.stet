@@ -2,6 +2,7 @@
 import ./entries { Entry }
 import ./landings
 import ./season { Opening, Terms }
+import ./settlement { LastSeason }
 import ./transfers { Totals }
 import ./units { Kg, Percent, Shares, whole_percent }
 
@@ -66,62 +67,56 @@ fn landing_lines(entry: Entry) -> List<Text> {
   lines
 }
 
-// The working of the overrun or the unused kilograms, for a holder with no transfers.
-fn balance_lines(entry: Entry) -> List<Text> {
-  last = entry.holder.last
-  settled = entry.allocation.settlement
-  (allocation, owed, landed) = (
-    last.allocation.with_commas(),
-    last.owed.with_commas(),
-    entry.allocation.landed.kg.with_commas(),
-  )
+fn has_transfers(last: LastSeason) -> Bool { last.transfers != Totals {} }
+
+fn lease_lines(last: LastSeason, held: Kg) -> List<Text> {
+  (leased_in, leased_out) =
+    (last.transfers.leased_in.with_commas(), last.transfers.leased_out.with_commas())
   [
-    "Last season's allocation: {allocation} kg",
-    "Owed from earlier overruns: {owed} kg",
-    if settled.overrun > 0 {
-      "Overrun: {landed} + {owed} - {allocation} = {kg(settled.overrun)}"
-    } else {
-      "Unused: {allocation} - {owed} - {landed} = {kg(settled.unused)}"
-    },
+    "Leased in: {leased_in} kg",
+    "Leased out: {leased_out} kg",
+    "Held: {last.allocation.with_commas()} + {leased_in} - {leased_out} = {kg(held)}",
   ]
 }
 
-// Only totals are shown, so that nothing points to another holder.
-fn balance_lines_with_transfers(entry: Entry) -> List<Text> {
+fn debt_lines(transfers: Totals) -> List<Text> {
+  ["Debt taken over: {kg(transfers.debt_in)}", "Debt handed over: {kg(transfers.debt_out)}"]
+}
+
+// The two totals of debt as terms of a sum, which a holder with no transfers isn't shown.
+fn debt_terms(last: LastSeason, added: Kg, subtracted: Kg) -> Text {
+  if has_transfers(last) { " + {added.with_commas()} - {subtracted.with_commas()}" } else { "" }
+}
+
+fn overrun_or_unused_line(entry: Entry) -> Text {
   last = entry.holder.last
   settled = entry.allocation.settlement
-  (allocation, held, owed, landed) = (
-    last.allocation.with_commas(),
-    settled.held.with_commas(),
-    last.owed.with_commas(),
-    entry.allocation.landed.kg.with_commas(),
-  )
-  (leased_in, leased_out, debt_in, debt_out) = (
-    last.transfers.leased_in.with_commas(),
-    last.transfers.leased_out.with_commas(),
-    last.transfers.debt_in.with_commas(),
-    last.transfers.debt_out.with_commas(),
-  )
-  [
-    "Last season's allocation: {allocation} kg",
-    "Leased in: {leased_in} kg",
-    "Leased out: {leased_out} kg",
-    "Held: {allocation} + {leased_in} - {leased_out} = {held} kg",
-    "Owed from earlier overruns: {owed} kg",
-    "Debt taken over: {debt_in} kg",
-    "Debt handed over: {debt_out} kg",
-    if settled.overrun > 0 {
-      "Overrun: {landed} + {owed} + {debt_in} - {debt_out} - {held} = {kg(settled.overrun)}"
-    } else {
-      "Unused: {held} + {debt_out} - {debt_in} - {owed} - {landed} = {kg(settled.unused)}"
-    },
-  ]
+  (held, owed, landed) =
+    (settled.held.with_commas(), last.owed.with_commas(), entry.allocation.landed.kg.with_commas())
+  if settled.overrun > 0 {
+    debts = debt_terms(last, added: last.transfers.debt_in, subtracted: last.transfers.debt_out)
+    "Overrun: {landed} + {owed}{debts} - {held} = {kg(settled.overrun)}"
+  } else {
+    debts = debt_terms(last, added: last.transfers.debt_out, subtracted: last.transfers.debt_in)
+    "Unused: {held}{debts} - {owed} - {landed} = {kg(settled.unused)}"
+  }
+}
+
+// Only the totals of transfers are shown, so that nothing points to another holder.
+fn balance_lines(entry: Entry) -> List<Text> {
+  last = entry.holder.last
+  var lines: List<Text> = ["Last season's allocation: {kg(last.allocation)}"]
+  if has_transfers(last) { lines += lease_lines(last, entry.allocation.settlement.held) }
+  lines.push("Owed from earlier overruns: {kg(last.owed)}")
+  if has_transfers(last) { lines += debt_lines(last.transfers) }
+  lines.push(overrun_or_unused_line(entry))
+
+  lines
 }
 
 fn settlement_lines(entry: Entry, terms: Terms) -> List<Text> {
   settled = entry.allocation.settlement
-  has_transfers = entry.holder.last.transfers != Totals {}
-  var lines = if has_transfers { balance_lines_with_transfers(entry) } else { balance_lines(entry) }
+  var lines = balance_lines(entry)
   if entry.holder.is_closed {
     lines.push("Carryover, none because the account is closed: {kg(settled.carryover)}")
   } else if settled.unused > 0 {
