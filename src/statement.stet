@@ -2,7 +2,7 @@
 import ./entries { Entry }
 import ./landings
 import ./season { Opening, Terms }
-import ./settlement { LastSeason }
+import ./settlement { LastSeason, Settlement }
 import ./transfers { Totals }
 import ./units { Kg, Percent, Shares, whole_percent }
 
@@ -114,28 +114,30 @@ fn balance_lines(entry: Entry) -> List<Text> {
   lines
 }
 
-fn settlement_lines(entry: Entry, terms: Terms) -> List<Text> {
+fn carryover_lines(settled: Settlement, percent: Percent) -> List<Text> {
+  limit_lines("Carryover limit", settled.held, percent, settled.carryover_limit)
+    + ["Carryover, the smaller of the two: {kg(settled.carryover)}"]
+}
+
+fn no_carryover_line(settled: Settlement) -> Text {
+  "Carryover, none because the account is closed: {kg(settled.carryover)}"
+}
+
+fn lapsed_line(settled: Settlement) -> Text {
+  lapsed = settled.unused - settled.carryover
+  "Lapsed: {settled.unused.with_commas()} - {settled.carryover.with_commas()} = {kg(lapsed)}"
+}
+
+// What becomes of the unused kilograms.
+fn unused_lines(entry: Entry, terms: Terms) -> List<Text> {
   settled = entry.allocation.settlement
-  var lines = balance_lines(entry)
-  if entry.holder.is_closed {
-    lines.push("Carryover, none because the account is closed: {kg(settled.carryover)}")
-  } else if settled.unused > 0 {
-    lines += limit_lines(
-      "Carryover limit",
-      settled.held,
-      terms.carryover_percent,
-      settled.carryover_limit,
-    )
-    lines.push("Carryover, the smaller of the two: {kg(settled.carryover)}")
+  has_unused = settled.unused > 0
+  match (entry.holder.is_closed, has_unused) {
+    (false, false) => []
+    (false, true) => carryover_lines(settled, terms.carryover_percent) + [lapsed_line(settled)]
+    (true, false) => [no_carryover_line(settled)]
+    (true, true) => [no_carryover_line(settled), lapsed_line(settled)]
   }
-
-  if settled.unused > 0 {
-    lines.push(
-      "Lapsed: {settled.unused.with_commas()} - {settled.carryover.with_commas()} = {kg(settled.unused - settled.carryover)}"
-    )
-  }
-
-  lines
 }
 
 fn group_lines(entry: Entry, terms: Terms, opening: Opening) -> List<Text> {
@@ -229,7 +231,7 @@ pub fn statement(entry: Entry, terms: Terms, opening: Opening) -> Text {
   [
     section("Quota statement for season {terms.year}", heading),
     section("1. Last season's landings, as whole fish", landing_lines(entry)),
-    section("2. Settling last season", settlement_lines(entry, terms)),
+    section("2. Settling last season", balance_lines(entry) + unused_lines(entry, terms)),
     section("3. Your group's base allocation", group_lines(entry, terms, opening)),
     section("4. Your base allocation", base_lines(entry)),
     section("5. Your final allocation", final_lines(entry)),
