@@ -53,9 +53,16 @@ pub fn name_key(name: Str) -> Text {
   unicode.nfc(unicode.words(key).join(" "))
 }
 
+// Returns an empty Text. Growing one a character at a time would slow the reading of every row.
+fn with_room_for(text: Str) -> Text {
+  var empty = ""
+  empty.reserve(text.size)
+  empty
+}
+
 // Returns `text` without its invisible characters, such as zero-width spaces and soft hyphens.
 pub fn visible(text: Str) -> Text {
-  var kept = ""
+  var kept = with_room_for(text)
   for c in text.chars {
     if not unicode.is_default_ignorable(c) { kept.push_char(c) }
   }
@@ -74,7 +81,7 @@ table plain(c: Char) -> Char {
 fn with_plain_characters(take text: Text) -> Text {
   if text.is_ascii() { return text }
 
-  var kept = ""
+  var kept = with_room_for(text)
   for c in text.chars { kept.push_char(plain(c)) }
 
   kept
@@ -89,7 +96,7 @@ fn is_word_part(c: Char) -> Bool {
 fn without_leading_apostrophes(take text: Text) -> Text {
   if not text.has('\'') { return text }
 
-  var kept = "", is_in_word = false
+  var kept = with_room_for(text), is_in_word = false
   for c in text.chars {
     if c != '\'' or is_in_word { kept.push_char(c) }
     is_in_word = is_word_part(c)
@@ -105,7 +112,7 @@ const dot_above: Char = '\u{307}'
 fn without_dots_on_i(take text: Text) -> Text {
   if not text.contains("\u{307}") { return text }
 
-  var kept = "", is_on_i = false
+  var kept = with_room_for(text), is_on_i = false
   for c in text.chars {
     if c != dot_above or not is_on_i { kept.push_char(c) }
     is_on_i = c == 'i' or (is_on_i and is_accent(c))
