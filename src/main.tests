@@ -6,6 +6,7 @@ import server/scenarios {
 }
 import ./folders { Folder, Headings }
 
+const readme: Str = embed "../README.md"
 const example = embed "../example/"
 pub const expected_summary: Str = embed "../test/expected/summary.txt"
 pub const expected_ida: Str = embed "../test/expected/ida.txt"
@@ -84,6 +85,20 @@ pub fn expect_every_command_refuses(message: Str) {
   ] {
     expect run_command(command) == refusal(1, message)
   }
+}
+
+test "the README shows each report of the example just as it's printed" with scenarios {
+  command = each(
+    "settlement example",
+    "summary example",
+    `statements example --holder "Ida Dunn"`,
+    "balances example",
+  )
+  with_example(() => {
+    shown = "$ out/quota {command}\n{printed(command.replace("example", "cod"))}"
+    block = shown.lines().map(line => if line == "" { "\n" } else { "    {line}\n" }).join("")
+    expect readme.contains("\n\n{block}\n")
+  })
 }
 
 test "a sheet that's missing or empty isn't taken for one with no rows" with scenarios {
