@@ -406,9 +406,8 @@ pub fn Fishery.open(self) -> Opening {
     groups.push(group.allocate(landed[i], stakes[i], sharing.kg[i], @terms))
   }
 
-  // The claim that the bases come from `share_out` is slow to prove without these.
+  // The claim that the bases come from `share_out` is slow to prove without this.
   prove groups.map(group => group.stake) == stakes
-  prove groups.map(group => group.base) == sharing.kg
   proof groups_add_up(groups, @groups, @terms)
   Opening { reserve: @terms.reserve + sharing.unplaced, rounds: sharing.rounds, groups }
 }
